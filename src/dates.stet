@@ -44,3 +44,93 @@ pub fn StatedDate.may_be_on_or_before(self, limit: Date) -> Bool {
   prove covers(self, first)
   first <= limit
 }
+
+pub type DateProblem = malformed | wrong_detail(Precision) | no_such_date
+
+spec fn has_two_digits(text: [u8], at: Int, n: Int) -> Bool {
+  0 <= at and at + 2 <= text.size and text[at] == 48 + n / 10 and text[at + 1] == 48 + n % 10
+}
+
+spec fn has_year(text: [u8], year: Int) -> Bool {
+  has_two_digits(text, 0, year / 100) and has_two_digits(text, 2, year % 100)
+}
+
+spec fn has_part(text: [u8], at: Int, n: Int) -> Bool {
+  has_two_digits(text, at + 1, n) and text.get(at) == '-'
+}
+
+// This fixes every byte of the text, so each date has just one spelling.
+pub spec fn spells(text: [u8], date: StatedDate) -> Bool {
+  match date {
+    :year(year) => text.size == 4 and has_year(text, year)
+    :month(it) => text.size == 7 and has_year(text, it.year) and has_part(text, 4, it.month)
+    :day(it) => text.size == 10
+      and has_year(text, it.year)
+      and has_part(text, 4, it.month)
+      and has_part(text, 7, it.day)
+  }
+}
+
+fn two_digits_at(text: [u8], at: Size) -> Int {
+  (tens, ones) = (text[at], text[at + 1])
+  if not (tens.is_digit() and ones.is_digit()) { fail DateProblem.malformed }
+  Int(tens - '0') * 10 + Int(ones - '0')
+}
+
+// Reads the month or the day that follows the dash at `at`.
+fn part_at(text: [u8], at: Size) -> Int {
+  if text[at] != '-' { fail DateProblem.malformed }
+  two_digits_at(text, at + 1)
+}
+
+// Reads a date that has to be written with exactly the detail that `precision` claims.
+pub fn parse(text: [u8], precision: Precision) -> StatedDate {
+  claim if succeeds { result.precision() == precision and spells(text, result) }
+  claim every date: StatedDate {
+    if spells(text, date) and date.precision() == precision and date.first_day().year != 0 {
+      succeeds
+    }
+  }
+
+  written =
+    Precision.all.first_where(each => each.layout.size == text.size) else fail DateProblem.malformed
+  year = two_digits_at(text, 0) * 100 + two_digits_at(text, 2)
+  month = if written is :year { 1 } else { part_at(text, 4) }
+  day = if written is :day { part_at(text, 7) } else { 1 }
+  if written != precision { fail DateProblem.wrong_detail(written) }
+
+  // The calendar has no year 0, and forms often use 0000 to mean "unknown".
+  if year == 0 { fail DateProblem.no_such_date }
+  first = Date.of(year, month, day) else fail DateProblem.no_such_date
+  match precision {
+    :year => :year(first.year)
+    :month => :month(first.year_month())
+    :day => :day(first)
+  }
+}
+
+fn two_digits(n: Int) -> [u8; 2] {
+  require 0 <= n <= 99
+
+  ['0' + u8(n / 10), '0' + u8(n % 10)]
+}
+
+pub fn StatedDate.spelling(self) -> List<u8> {
+  claim spells(result, self)
+
+  first = @first_day()
+  whole = concat([
+    two_digits(first.year / 100),
+    two_digits(first.year % 100),
+    "-",
+    two_digits(first.month),
+    "-",
+    two_digits(first.day),
+  ])
+  whole[..@precision().layout.size]
+}
+
+// A date that's accepted is written out byte for byte as it came in, so it never gains any detail.
+pub proof fn is_never_rewritten(text: [u8], precision: Precision) {
+  claim (parse(text, precision).spelling() == text) catch _ { true }
+}
