@@ -1,0 +1,58 @@
+test "a familiar name is recognized in any case and spacing" {
+  line = each(
+    "vaccination:",
+    "VACCINATION: a",
+    " \tVaccination : a",
+    "vaccination\u{a0}: a",
+    "\u{feff}vaccination: a",
+  )
+  expect kind_of(line) == :vaccination
+  expect kind_of("Animal: K-1") == :animal
+  expect kind_of("intake:2026-03-14\r") == :intake
+}
+
+test "any other name makes an extension" {
+  expect kind_of(
+    each("diet: fish", "x:", "größe: 3", "intake notes: calm", "end: May", "a:intake:b")
+  ) == :extension
+  expect kind_of([0xff, ':', 0xfe]) == :extension
+}
+
+test "lines that aren't fields" {
+  expect kind_of(each("", " \t", "\r")) == :blank
+  expect kind_of(each("end", " END\r")) == :end
+  expect kind_of(each("vaccination rabies, 2025, year", ": no name", "ended")) == :not_a_field
+}
+
+test "an animal is any printable text" {
+  expect read_animal("animal:  K-7: Zoë, a  beagle \r") == "K-7: Zoë, a  beagle"
+  expect read_animal("animal: \u{a0}") fails :no_animal
+  expect read_animal(each("animal: a\rb", "animal: \u{1b}[2J")) fails :control_character
+  expect read_animal(concat(["animal: ", [u8(0xff)]])) fails :not_utf8
+}
+
+test "intake is an exact day" {
+  expect read_intake("intake: 2026-03-14 ") == Date { year: 2026, month: 3, day: 14 }
+  expect read_intake("intake: 2026-03") fails :bad_intake("2026-03", :wrong_detail(:month))
+  expect read_intake("intake: 2026-02-29") fails :bad_intake("2026-02-29", :no_such_date)
+  expect read_intake("intake:") fails :bad_intake("", :malformed)
+}
+
+test "a vaccination has a vaccine, a date and a precision" {
+  expect read_vaccination("vaccination:kennel cough ,2025,\tYear\r")
+    == Vaccination { vaccine: "kennel cough", date: :year(2025) }
+  expect read_vaccination("vaccination: , 2025, year") fails :no_vaccine
+  expect read_vaccination("vaccination: rabies, 2025") fails :not_three_parts
+  expect read_vaccination("vaccination: rabies, 2025, week") fails :unknown_precision("week")
+  expect read_vaccination("vaccination: rabies, 2025, day") fails :bad_vaccination_date(
+    "2025",
+    :day,
+    :wrong_detail(:year),
+  )
+}
+
+test "two vaccinations on one line aren't taken for one" {
+  expect read_vaccination(
+    "vaccination: rabies, 2099, year, lepto, 2020, year"
+  ) fails :not_three_parts
+}
