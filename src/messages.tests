@@ -1,0 +1,58 @@
+fn explained(lines: [[u8]]) -> Text {
+  var numbered = List<cards.Line>()
+  for index, line in lines { numbered.push(cards.Line(index + 1, line)) }
+  _ = cards.check(numbered) catch rejection { return explain("in", rejection) }
+  "accepted"
+}
+
+test "each mistake in a date is explained" {
+  expect explained([
+    "animal: K-1",
+    "intake: 2026-03-14",
+    "vaccination: rabies, 2026-04, month",
+    "vaccination: rabies, 2025-02-29, day",
+    "vaccination: rabies, 2025-02-01, month",
+    "vaccination: rabies, 2025, month",
+    "vaccination: rabies, 2025-2, month",
+    "vaccination: rabies, 2025, week",
+    "end",
+  ]) == """
+    in:1: rejected the card for "K-1"
+    in:3:   the "rabies" vaccination of 2026-04 must have happened after intake on 2026-03-14
+    in:4:   the vaccination date "2025-02-29" doesn't exist
+    in:5:   the vaccination date "2025-02-01" has more detail than month precision (YYYY-MM)
+    in:6:   the vaccination date "2025" has less detail than month precision (YYYY-MM)
+    in:7:   the vaccination date "2025-2" isn't written as YYYY-MM
+    in:8:   the precision is "week", but must be day, month or year
+    """
+}
+
+test "each mistake in a card's layout is explained" {
+  expect explained([
+    "animal:",
+    "animal: K-2",
+    "hello",
+    "vaccination: rabies 2025 year",
+    "vaccination: , 2025, year",
+    "vaccination: a\tb, 2025, year",
+    concat(["vaccination: ", [u8(0xe9)], ", 2025, year"]),
+  ]) == """
+    in:1: rejected a card
+    in:1:   the animal's identity is blank
+    in:1:   the card has no intake field
+    in:2:   the card already has an animal field, on line 1
+    in:3:   expected "NAME: VALUE" or "end"
+    in:4:   expected "vaccination: VACCINE, DATE, PRECISION", with just two commas
+    in:5:   the vaccine's name is blank
+    in:6:   the name has a control character in it
+    in:7:   this field isn't UTF-8 text
+    in:7:   the input stops before the card's "end" line
+    """
+}
+
+test "a card can't send escape codes to the terminal through a message" {
+  expect explained(["animal: K-1", "intake: \u{1b}[2J", "end"]) == """
+    in:1: rejected the card for "K-1"
+    in:2:   the intake date "\u{fffd}[2J" isn't written as YYYY-MM-DD
+    """
+}
