@@ -1,0 +1,52 @@
+// These tests run the real main on a simulated machine.
+import server/scenarios { CommandResult, run_command }
+
+const rex =
+  "animal: Rex\nintake: 2026-03-14\nvaccination: rabies, 2026-03, month\ndiet: fish\nend\n\n"
+
+const tib = "animal: Tib\nintake: 2026-01-01\nend\n\n"
+const late = "animal: Bo\nintake: 2026-03-14\n\nvaccination: rabies, 2027, year\nend\n"
+const too_late = "the \"rabies\" vaccination of 2027 must have happened after intake on 2026-03-14"
+
+fn with_tool(scene: fn()) { scenarios.run(main, autostart: false, scene) }
+
+test "valid cards are written in order" with scenarios {
+  with_tool(() => {
+    expect run_command("", input: rex + tib) == CommandResult { stdout: rex + tib }
+    expect run_command("", input: tib.trim()) == CommandResult { stdout: tib }
+    expect run_command("", input: "") == CommandResult {}
+    expect run_command("", input: "\n \n") == CommandResult {}
+  })
+}
+
+test "a rejected card doesn't hold up the others, and a blank line doesn't split it"
+    with scenarios {
+  with_tool(() => {
+    expect run_command("", input: rex + late + tib) == CommandResult {
+      exit_code: 1,
+      stdout: rex + tib,
+      stderr: "(stdin):7: rejected the card for \"Bo\"\n(stdin):10:   {too_late}\n",
+    }
+  })
+}
+
+test "cards with no end between them aren't merged" with scenarios {
+  with_tool(() => {
+    expect run_command("", input: rex.replace("end\n", "") + tib) == CommandResult {
+      exit_code: 1,
+      stderr: """
+        (stdin):1: rejected the card for "Rex"
+        (stdin):6:   the card already has an animal field, on line 1
+        (stdin):7:   the card already has an intake field, on line 2\n
+        """,
+    }
+  })
+}
+
+test "an extension keeps its CR, but not the input's byte-order mark" with scenarios {
+  with_tool(() => {
+    input = "\u{feff}diet: fish\r\nanimal: Tib\r\nintake: 2026-01-01\r\nend\r\n"
+    expect run_command("", input: input)
+      == CommandResult { stdout: "animal: Tib\nintake: 2026-01-01\ndiet: fish\r\nend\n\n" }
+  })
+}
