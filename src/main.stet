@@ -1,18 +1,40 @@
-// cards
-//
-// Checks the kennel transfer cards on standard input. Valid cards go to standard output in a tidy
-// form, and rejections are explained on standard error.
+// cards [FILE...]
 
+import cli
 import io
+import printf
 import ./cards
 import ./messages
 import ./splitter { Splitter }
 import ./tidy
 
+// Checks kennel transfer cards from each FILE, or from standard input if FILE is - or left out.
+// Valid cards go to standard output in a tidy form, and rejections to standard error.
+//
+// A card looks like this. Fields with other names are copied unchanged.
+//
+// animal: K-2041 Biscuit
+// intake: 2026-03-14
+// vaccination: rabies, 2025-11-02, day
+// vaccination: distemper, 2025-06, month
+// vaccination: parvovirus, 2024, year
+// end
+data Options {
+  files: List<cli.FileOrDash>,  // a file of one or more cards
+}
+
+Options is cli.Cli { files as "FILE" }
+
+// An input that can't be read is skipped, but this ends the run.
+type OutputLost { cause: io.Error }
+
+const output_lost_exit_code = 3
+
 // A run exits with the highest code of all that happened in it.
 table Outcome | exit_code: u8 {
   valid       | 0
   rejected    | 1
+  unreadable  | 2
 }
 
 fn Outcome.worsen(edit self, other: Outcome) {
@@ -25,11 +47,11 @@ fn handle_card(source: Str, lines: [cards.Line]) -> Outcome {
     return :rejected
   }
 
-  io.write_stdout(tidy.write(card))
+  io.write_stdout(tidy.write(card)) catch cause { fail OutputLost { cause } }
   :valid
 }
 
-fn handle_input(source: Str, take input: io.Reader) -> Outcome {
+fn handle_cards(source: Str, take input: io.Reader) -> Outcome {
   var splitter = Splitter(), outcome = Outcome.valid
 
   // Reading by lines would drop a CR, which an extension field has to keep.
@@ -41,4 +63,28 @@ fn handle_input(source: Str, take input: io.Reader) -> Outcome {
   outcome
 }
 
-fn main() -> u8 { handle_input("(stdin)", io.stdin()).exit_code }
+// Reads standard input if there's no path.
+fn handle_input(path: Path?) -> Outcome {
+  source = if path is some(file) { printf.replace_control_chars(file.display()) } else { "(stdin)" }
+  handle_cards(source, io.reader_or_stdin(path)) catch io.Error(e) {
+    io.print_error("{source}: can't be read: {e.reason}")
+    Outcome.unreadable
+  }
+}
+
+fn run(options: Options) -> Outcome {
+  if options.files.is_empty() { return handle_input(none) }
+
+  var outcome = Outcome.valid
+  for file in options.files { outcome.worsen(handle_input(file.path())) }
+  outcome
+}
+
+fn main() -> u8 {
+  options = cli.read<Options>("cards") catch e { return cli.report(e) }
+  outcome = run(options) catch lost {
+    return io.report(output_lost_exit_code, "cards: the output is incomplete: {lost.cause.reason}")
+  }
+
+  outcome.exit_code
+}

@@ -1,5 +1,5 @@
 // These tests run the real main on a simulated machine.
-import server/scenarios { CommandResult, run_command }
+import server/scenarios { CommandResult, run_command, start_command }
 
 const rex =
   "animal: Rex\nintake: 2026-03-14\nvaccination: rabies, 2026-03, month\ndiet: fish\nend\n\n"
@@ -8,7 +8,15 @@ const tib = "animal: Tib\nintake: 2026-01-01\nend\n\n"
 const late = "animal: Bo\nintake: 2026-03-14\n\nvaccination: rabies, 2027, year\nend\n"
 const too_late = "the \"rabies\" vaccination of 2027 must have happened after intake on 2026-03-14"
 
-fn with_tool(scene: fn()) { scenarios.run(main, autostart: false, scene) }
+fn with_tool(scene: fn()) {
+  files: [(Str, [u8])] = [
+    ("rex", rex),
+    ("late", late),
+    ("cut", "animal: Cy\nintake: 2026-01-01\n"),
+    ("folder/tib", tib),
+  ]
+  scenarios.run(main, autostart: false, files: files, scene)
+}
 
 test "valid cards are written in order" with scenarios {
   with_tool(() => {
@@ -48,5 +56,58 @@ test "an extension keeps its CR, but not the input's byte-order mark" with scena
     input = "\u{feff}diet: fish\r\nanimal: Tib\r\nintake: 2026-01-01\r\nend\r\n"
     expect run_command("", input: input)
       == CommandResult { stdout: "animal: Tib\nintake: 2026-01-01\ndiet: fish\r\nend\n\n" }
+  })
+}
+
+test "files and standard input are read in the order given" with scenarios {
+  with_tool(() => {
+    expect run_command("rex - rex", input: tib) == CommandResult { stdout: rex + tib + rex }
+    expect run_command("- -", input: tib) == CommandResult { stdout: tib }
+  })
+}
+
+test "each file has its own line numbers, and a card can't run on into the next" with scenarios {
+  with_tool(() => {
+    expect run_command("cut late rex") == CommandResult {
+      exit_code: 1,
+      stdout: rex,
+      stderr: """
+        cut:1: rejected the card for "Cy"
+        cut:2:   the input stops before the card's "end" line
+        late:1: rejected the card for "Bo"
+        late:4:   {too_late}\n
+        """,
+    }
+  })
+}
+
+test "an unreadable file is reported, and the rest are still read" with scenarios {
+  with_tool(() => {
+    expect run_command("nowhere late rex") == CommandResult {
+      exit_code: 2,
+      stdout: rex,
+      stderr: """
+        nowhere: can't be read: no such file or folder
+        late:1: rejected the card for "Bo"
+        late:4:   {too_late}\n
+        """,
+    }
+
+    expect run_command("folder").exit_code == 2
+  })
+}
+
+test "lost output ends the run with 3" with scenarios {
+  with_tool(() => {
+    process = start_command("rex rex")
+    process.close_output()
+    expect process.wait_for_exit(1m) == 3
+  })
+}
+
+test "the help shows a card, and a wrong option is refused" with scenarios {
+  with_tool(() => {
+    expect run_command("--help").stdout.contains("vaccination: distemper, 2025-06, month")
+    expect run_command("--fast").exit_code == 2
   })
 }
