@@ -1,0 +1,55 @@
+#!/bin/sh
+# Runs the built program, $PROGRAM, on odd bytes, on the whole calendar and on large inputs.
+set -eu
+
+# Saves what the program prints in the files out and err, and checks its exit code.
+expect_exit() {
+  expected=$1
+  shift
+  code=0
+  "$PROGRAM" "$@" > out 2> err || code=$?
+  [ "$code" = "$expected" ] || { echo "$*: exit $code, not $expected: $(head -5 err)"; exit 1; }
+}
+
+expect_count() {
+  found=$(grep -c -- "$2" "$3" || true)
+  [ "$found" = "$1" ] || { echo "$3 has $found lines that match '$2', not $1"; exit 1; }
+}
+
+start_card() { printf 'animal: K-1\nintake: 2026-03-14\n'; }
+
+# Extensions keep every byte, whether they come from a file or a pipe.
+{ start_card; printf '\t\351t\351 : \000\377\033[0m \r\r\nx:\nx:\nend\n\n'; } > odd
+expect_exit 0 odd
+cmp odd out
+cat odd | expect_exit 0
+cmp odd out
+
+# Of all the days 00 to 32 in the months 00 to 13, a 400-year cycle has 146,097 real ones.
+awk 'BEGIN {
+  for (y = 1801; y <= 2200; y++) for (m = 0; m <= 13; m++) for (d = 0; d <= 32; d++)
+    printf "animal: K-1\nintake: %04d-%02d-%02d\nend\n", y, m, d
+}' > calendar
+expect_exit 1 calendar
+expect_count 146097 '^intake' out
+expect_count $((400 * 14 * 33 - 146097)) "doesn't exist" err
+
+# One card has 400,000 fields and a 20 MB line.
+{
+  start_card
+  awk 'BEGIN {
+    for (i = 0; i < 200000; i++) print "vaccination: v" i ", 2026-03, month"
+    for (i = 0; i < 200000; i++) print "note " i % 7 ": " i
+  }'
+  printf 'photo: '
+  head -c 20000000 /dev/zero | tr '\0' x
+  printf '\nend\n\n'
+} > large
+expect_exit 0 large
+cmp large out
+
+# With an earlier intake, each of its vaccinations is reported.
+sed 's/2026-03-14/2026-02-28/' large > late
+expect_exit 1 late
+expect_count 200000 'after intake' err
+[ ! -s out ]
