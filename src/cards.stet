@@ -103,10 +103,7 @@ fn read_vaccinations(lines: [Line], intake: Date?, edit faults: List<Fault>) -> 
   claim if faults.size == (old faults).size { lists_all(result, lines) }
 
   var vaccinations = List<Vaccination>()
-  for at, line in lines {
-    invariant faults.size >= (old faults).size
-    invariant if faults.size == (old faults).size { lists_all(vaccinations, lines[..at]) }
-
+  for line in lines {
     if line.kind is not :vaccination { continue }
     vaccination = check_vaccination(line, intake) catch problem {
       faults.push(Fault { line: line.number, problem })

@@ -41,7 +41,7 @@ pub fn StatedDate.may_be_on_or_before(self, limit: Date) -> Bool {
   claim result == any day: Date { covers(self, day) and is_on_or_before(day, limit) }
 
   first = @first_day()
-  prove covers(self, first)
+  prove covers(self, first)  // If any covered day is early enough, the first one is.
   first <= limit
 }
 
