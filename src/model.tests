@@ -32,14 +32,6 @@ table Detail | parts: Int {
 
 data When { year: Year, month: Month, day: Day }
 
-type Entry =
-  | vaccination(When, Detail)
-  | mislabeled(When, written: Detail, claimed: Detail)
-  | extension(value: List<u8>)
-  | blank
-
-data Sample { intake: When, above: List<Entry>, below: List<Entry> }
-
 fn When.parts(self, detail: Detail) -> List<Int> {
   [@year.number, @month.number, @day.number][..detail.parts]
 }
@@ -61,95 +53,287 @@ fn days_covered(parts: [Int]) -> List<List<Int>> {
   days
 }
 
-fn is_allowed(when: When, detail: Detail, intake: When) -> Bool {
-  limit = intake.parts(:day)
-  days = days_covered(when.parts(detail))
-  if days_covered(limit).is_empty() { not days.is_empty() } else { days.any(day => day <= limit) }
+fn When.exists(self, detail: Detail) -> Bool { not days_covered(@parts(detail)).is_empty() }
+
+// The name of an animal or a vaccine.
+table Name    | written: Str    | is_good: Bool {
+  word        | "rabies"        | true
+  phrase      | "Kennel  Cough" | true
+  with_colon  | "K-7: Zoë"      | true
+  keyword     | "end"           | true
+  empty       | ""              | false
+  escape_code | "a\u{1b}[2J"    | false
 }
 
-type Model {
-  input: List<u8> = [],
-  line_count: Int = 0,
-  output: List<u8> = [],
-  bad_lines: List<Int> = [],
+table Label | written: Str {
+  plain     | "diet"
+  padded    | " Note "
+  longer    | "intake notes"
+  closing   | "end"
 }
 
-fn Model.add_line(edit self, line: [u8], is_good: Bool = true) {
-  @input.extend(concat([line, "\n"]))
-  @line_count += 1
-  if not is_good { @bad_lines.push(@line_count) }
+table Stray  | written: Str {
+  no_colon   | "vaccination rabies, 2023, year"
+  no_name    | " : fish"
+  bare_name  | "animal"
+  almost_end | "end."
 }
 
-type Body { vaccinations: Text = "", extensions: List<u8> = [] }
-
-fn Model.add_vaccination(
-  edit self,
-  when: When,
-  written: Detail,
-  claimed: Detail,
-  intake: When,
-  edit body: Body,
-) {
-  is_good = written == claimed and is_allowed(when, written, intake)
-  @add_line(" Vaccination:rabies ,{when.written(written)},  {claimed.name}\r", is_good)
-  body.vaccinations.add("vaccination: rabies, {when.written(written)}, {claimed.name}\n")
+table Garbled   | written: Str                                         | complaint: Str {
+  no_precision  | "vaccination: rabies, 2023"                          | "two commas"
+  odd_precision | "vaccination: rabies, 2023, years"                   | "the precision is"
+  odd_date      | "vaccination: rabies, 2023/01, month"                | "isn't written as"
+  run_together  | "vaccination: rabies, 2023, year, lepto, 2023, year" | "two commas"
 }
 
-fn Model.add_entry(edit self, entry: Entry, intake: When, edit body: Body) {
-  match entry {
-    :vaccination(when, detail) => @add_vaccination(when, detail, detail, intake, edit body)
+// One line of input.
+type Entry =
+  | animal(Name)
+  | intake(When, Detail)
+  | vaccination(Name, When, Detail)
+  | mislabeled(When, written: Detail, claimed: Detail)
+  | garbled(Garbled)
+  | extension(Label, value: List<u8>)
+  | stray(Stray)
+  | blank
+  | end
+
+fn Entry.written(self) -> List<u8> {
+  text: Text = match self {
+    :animal(name) => "ANIMAL :{name.written} "
+    :intake(when, detail) => "intake:{when.written(detail)}"
+    :vaccination(name, when, detail) =>
+      " Vaccination:{name.written} ,{when.written(detail)},  {detail.name}\r"
     :mislabeled(when, written, claimed) =>
-      @add_vaccination(when, written, claimed, intake, edit body)
-    :extension(value) => {
-      line = concat([" Note {value.size} :", value.replace("\n", "\r")])
-      @add_line(line)
-      body.extensions.extend(concat([line, "\n"]))
+      "vaccination: lepto, {when.written(written)}, {claimed.name}"
+    :garbled(line) => line.written
+    :extension(label, value) => return concat([label.written, ":", value.replace("\n", "\r")])
+    :stray(line) => line.written
+    :blank => " "
+    :end => "end"
+  }
+
+  text.into_bytes()
+}
+
+fn input_of(entries: [Entry]) -> List<u8> {
+  entries.flat_map(entry => concat([entry.written(), "\n"]))
+}
+
+// A line of standard error, by the line that it names and some words that it has to have.
+data Complaint { line: Int, words: Text }
+
+fn date_complaint(when: When, detail: Detail, intake: When?) -> Text? {
+  days = days_covered(when.parts(detail))
+  if days.is_empty() { return "doesn't exist" }
+  limit = (try intake).parts(:day)
+  if days.any(day => day <= limit) { none } else { "after intake" }
+}
+
+// What's wrong with the line itself, on a card that has this intake date.
+fn Entry.complaint(self, intake: When?) -> Text? {
+  match self {
+    :animal(:empty) | :vaccination(:empty, _, _) => "is blank"
+    :animal(:escape_code) | :vaccination(:escape_code, _, _) => "control character"
+    :intake(when, :day) => date_complaint(when, :day, none)
+    :intake(_, _) => "less detail"
+    :mislabeled(_, written, claimed) if written.parts < claimed.parts => "less detail"
+    :mislabeled(_, written, claimed) if written.parts > claimed.parts => "more detail"
+    :vaccination(_, when, detail) | :mislabeled(when, detail, _) =>
+      date_complaint(when, detail, intake)
+    :garbled(line) => line.complaint
+    :stray(_) => "NAME: VALUE"
+    :animal(_) | :extension(_, _) | :blank | :end => none
+  }
+}
+
+data Numbered { number: Int, entry: Entry }
+
+fn faults_of(card: [Numbered]) -> List<Complaint> {
+  animal = card.first_where(line => line.entry is :animal(_))
+  intake = card.first_where(line => line.entry is :intake(_, _))
+  day: When? = if intake?.entry is some(:intake(when, :day)) and when.exists(:day) {
+    when
+  } else {
+    none
+  }
+
+  var faults = List<Complaint>()
+  for at, line in card {
+    var found = List<Text>()
+    if line.entry is :animal(_) and animal is some(first) and first.number != line.number {
+      found.push("already has an animal field, on line {first.number}")
+    } else if line.entry is :intake(_, _)
+        and intake is some(first)
+        and first.number != line.number {
+      found.push("already has an intake field, on line {first.number}")
+    } else if line.entry.complaint(day) is some(words) {
+      found.push(words)
     }
-    :blank => @add_line(" ")
+
+    if at == 0 and animal is none { found.push("no animal field") }
+    if at == 0 and intake is none { found.push("no intake field") }
+    if at == card.size - 1 and line.entry is not :end { found.push("the input stops") }
+    for words in found { faults.push(Complaint { line: line.number, words }) }
   }
+
+  faults
 }
 
-fn Model.add_card(edit self, card: Sample) {
-  bad_before = @bad_lines.size
-  intake = card.intake.written(:day)
-  var body = Body {}
-  for entry in card.above { @add_entry(entry, card.intake, edit body) }
-  @add_line("intake:{intake}", not days_covered(card.intake.parts(:day)).is_empty())
-  for entry in card.below { @add_entry(entry, card.intake, edit body) }
-  animal = "K-{@line_count}"
-  @add_line("ANIMAL :{animal}")
-  @add_line("end")
-  if @bad_lines.size == bad_before {
-    @output.extend(concat([
-      "animal: {animal}\nintake: {intake}\n",
-      body.vaccinations,
-      body.extensions,
-      "end\n\n",
-    ]))
+fn tidy_form(card: [Numbered]) -> List<u8> {
+  var animal = "", intake = "", vaccinations = "", extensions = List<u8>()
+  for line in card {
+    match line.entry {
+      :animal(name) => animal.add("animal: {name.written}\n")
+      :intake(when, detail) => intake.add("intake: {when.written(detail)}\n")
+      :vaccination(name, when, detail) =>
+        vaccinations.add("vaccination: {name.written}, {when.written(detail)}, {detail.name}\n")
+      :mislabeled(when, written, claimed) =>
+        vaccinations.add("vaccination: lepto, {when.written(written)}, {claimed.name}\n")
+      :extension(_, _) => extensions.extend(input_of([line.entry]))
+      :garbled(_) | :stray(_) | :blank | :end => {}
+    }
   }
+
+  concat([animal, intake, vaccinations, extensions, "end\n\n"])
 }
 
-fn lines_blamed(stderr: Str) -> List<Int> {
-  stderr.lines().filter(line => line.contains(":   ")).map(line => {
-    line.split(':').get(1)?.to_int() else panic("a fault has a line number")
-  })
+fn cards_in(entries: [Entry]) -> List<List<Numbered>> {
+  var cards: List<List<Numbered>> = [[]]
+  for index, entry in entries {
+    if entry is not :blank {
+      cards[cards.size - 1].push(Numbered { number: index + 1, entry })
+    }
+
+    if entry is :end { cards.push([]) }
+  }
+
+  cards.filter(card => not card.is_empty())
 }
 
 // This avoids run_command, whose output is text, since an extension needn't be UTF-8.
-fn expect_run(input: [u8], output: [u8], bad_lines: [Int]) {
+fn expect_run(input: [u8], output: [u8], complaints: [Complaint]) {
   process = start_command("", piped_input: input)
-  expect process.wait_for_exit(1m) == if bad_lines.is_empty() { 0 } else { 1 }
+  expect process.wait_for_exit(1m) == if complaints.is_empty() { 0 } else { 1 }
   expect process.stdout_bytes() == output
-  expect lines_blamed(process.stderr()) == bad_lines
+
+  stderr = process.stderr()
+  printed = stderr.lines().map(words => {
+    line = words.split(':').get(1)?.to_int() else panic("a complaint has a line number")
+    Complaint { line, words }
+  })
+
+  expect printed.map(each => each.line) == complaints.map(each => each.line)
+
+  // The faults of one line may come in any order.
+  for wanted in complaints {
+    from = printed.partition_point(each => each.line < wanted.line)
+    expect printed[from..].any(
+      each => each.line == wanted.line and each.words.contains(wanted.words)
+    )
+  }
 }
 
-test "the command agrees with the model, and its output is already tidy" (samples: List<Sample>)
-    with scenarios {
-  var model = Model {}
-  for sample in samples { model.add_card(sample) }
+// The command agrees with the model, and its output is already tidy.
+fn expect_agreement(entries: [Entry]) {
+  var output = List<u8>(), complaints = List<Complaint>()
+  for card in cards_in(entries) {
+    faults = faults_of(card)
+    if faults.is_empty() {
+      output.extend(tidy_form(card))
+    } else {
+      complaints.push(Complaint { line: card[0].number, words: "rejected" })
+      complaints.extend(faults)
+    }
+  }
 
   scenarios.run(program.main, autostart: false, () => {
-    expect_run(model.input, model.output, model.bad_lines)
-    expect_run(model.output, model.output, [])
+    expect_run(input_of(entries), output, complaints)
+    expect_run(output, output, [])
   })
+}
+
+// Lines that are drawn freely seldom make a whole card, so these are drawn around a frame.
+type Field =
+  | vaccination(Name, When, Detail)
+  | mislabeled(When, written: Detail, claimed: Detail)
+  | extension(Label, value: List<u8>)
+  | blank
+
+fn Field.entry(self) -> Entry {
+  match self {
+    :vaccination(name, when, detail) => :vaccination(name, when, detail)
+    :mislabeled(when, written, claimed) => :mislabeled(when, written, claimed)
+    :extension(label, value) => :extension(label, value)
+    :blank => :blank
+  }
+}
+
+data Sample { animal: Name, intake: When, above: List<Field>, below: List<Field> }
+  where animal.is_good
+
+fn Sample.entries(self) -> List<Entry> {
+  var entries = @above.map(field => field.entry())
+  entries.push(:intake(@intake, :day))
+  entries.extend(@below.map(field => field.entry()))
+  entries.extend([:animal(@animal), :end])
+  entries
+}
+
+const leap_day = When { year: :leap, month: :february, day: :leap_day }
+
+// The sample with a real intake date, and without the lines that would get it rejected.
+fn Sample.mended(self) -> List<Entry> {
+  intake = if @intake.exists(:day) { @intake } else { leap_day }
+  Sample { ..self, intake }.entries().filter(entry => entry.complaint(intake) is none)
+}
+
+test "whole cards, with any dates" (samples: List<Sample>) with scenarios {
+  expect_agreement(samples.flat_map(sample => sample.entries()))
+}
+
+type Slip = lose | repeat | move_to(u8) | insert(Entry) | cut_off
+
+test "good cards, with one slip among them" (first: Sample, second: Sample, slip: Slip, place: u8)
+    with scenarios {
+  var entries = first.mended() + second.mended()
+  at = Int(place) % entries.size
+  entry = entries[at]
+  match slip {
+    :lose => _ = entries.remove(at)
+    :repeat => entries.insert(at, entry)
+    :move_to(other) => {
+      _ = entries.remove(at)
+      entries.insert(Int(other) % entries.size, entry)
+    }
+    :insert(extra) => entries.insert(at, extra)
+    :cut_off => entries.truncate(at)
+  }
+
+  expect_agreement(entries)
+}
+
+test "any lines in any order" (entries: List<Entry>) with scenarios { expect_agreement(entries) }
+
+const few_lines: List<Entry> = [
+  :animal(:with_colon),
+  :intake(leap_day, :day),
+  :vaccination(:phrase, leap_day, :month),
+  :vaccination(:word, When { ..leap_day, month: :april }, :month),
+  :extension(:closing, ['\r']),
+  :stray(:almost_end),
+  :blank,
+]
+
+fn arrangements(size: Int) -> List<List<Entry>> {
+  if size == 0 { return [[]] }
+  arrangements(size - 1).flat_map(start => few_lines.map(entry => start + [entry]))
+}
+
+test "every card of up to four lines and an end" with scenarios {
+  expect_agreement(arrangements(each(0..5)).flat_map(card => card + [Entry.end]))
+}
+
+test "every card that's cut off after up to two lines" with scenarios {
+  expect_agreement(each(arrangements(2)))
 }
