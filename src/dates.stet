@@ -71,6 +71,19 @@ pub spec fn spells(text: [u8], date: StatedDate) -> Bool {
   }
 }
 
+// The text is this date, and there is such a date: the calendar has no year 0.
+pub spec fn states(text: [u8], date: StatedDate) -> Bool {
+  spells(text, date) and not has_year(text, 0)
+}
+
+pub spec fn precision_word(date: StatedDate) -> Str {
+  match date {
+    :year(_) => "year"
+    :month(_) => "month"
+    :day(_) => "day"
+  }
+}
+
 fn two_digits_at(text: [u8], at: Size) -> Int {
   (tens, ones) = (text[at], text[at + 1])
   if not (tens.is_digit() and ones.is_digit()) { fail DateProblem.malformed }
@@ -85,11 +98,9 @@ fn part_at(text: [u8], at: Size) -> Int {
 
 // Reads a date that has to be written with exactly the detail that `precision` claims.
 pub fn parse(text: [u8], precision: Precision) -> StatedDate {
-  claim if succeeds { result.precision() == precision and spells(text, result) }
+  claim if succeeds { result.precision() == precision and states(text, result) }
   claim every date: StatedDate {
-    if spells(text, date) and date.precision() == precision and date.first_day().year != 0 {
-      succeeds
-    }
+    if states(text, date) and date.precision() == precision { succeeds and result == date }
   }
 
   written =

@@ -42,6 +42,33 @@ pub type FieldProblem =
   | bad_intake(written: Text, DateProblem)
   | bad_vaccination_date(written: Text, stated: Precision, DateProblem)
 
+// The text after a line's first colon.
+spec fn written_value(line: [u8]) -> Str? { (try line.cut(':').1).utf8() }
+
+spec fn is_name(text: Str) -> Bool {
+  text.size > 0 and every c in text.chars { not c.is_unsafe_to_print() }
+}
+
+pub spec fn states_animal(line: [u8], animal: Str) -> Bool {
+  written_value(line) is some(value) and unicode.trim(value) == animal and is_name(animal)
+}
+
+pub spec fn states_intake(line: [u8], day: Date) -> Bool {
+  written_value(line) is some(value) and dates.states(unicode.trim(value), :day(day))
+}
+
+spec fn trimmed(part: [u8]) -> Str { unicode.trim(part.utf8() else "") }
+
+pub spec fn states_vaccination(line: [u8], vaccination: Vaccination) -> Bool {
+  value = written_value(line) else return false
+  parts = value.parts(',')
+  parts.size == 3
+    and trimmed(parts[0]) == vaccination.vaccine
+    and is_name(vaccination.vaccine)
+    and dates.states(trimmed(parts[1]), vaccination.date)
+    and trimmed(parts[2]).lower_ascii() == dates.precision_word(vaccination.date)
+}
+
 fn value_of(line: [u8]) -> Str {
   (_, some(value)) = line.cut(':') else panic("a field has a colon")
   value.utf8() else fail FieldProblem.not_utf8
@@ -54,12 +81,22 @@ fn tidy_name(text: Str) -> Text {
 }
 
 pub fn read_animal(line: [u8]) -> Text {
+  claim if succeeds { states_animal(line, result) }
+  claim every animal: Text {
+    if states_animal(line, animal) { succeeds and result == animal }
+  }
+
   animal = tidy_name(value_of(line))
   if animal.is_empty() { fail FieldProblem.no_animal }
   animal
 }
 
 pub fn read_intake(line: [u8]) -> Date {
+  claim if succeeds { states_intake(line, result) }
+  claim every day: Date {
+    if states_intake(line, day) { succeeds and result == day }
+  }
+
   written = unicode.trim(value_of(line))
   date = dates.parse(written, :day) catch e { fail FieldProblem.bad_intake(written, e) }
   :day(day) = date else panic("a date is read at the precision that was asked for")
@@ -69,6 +106,11 @@ pub fn read_intake(line: [u8]) -> Date {
 // A vaccine's name can't have a comma. If it could, two vaccinations that ran together on one line
 // would be read as one, and the first date would go unchecked.
 pub fn read_vaccination(line: [u8]) -> Vaccination {
+  claim if succeeds { states_vaccination(line, result) }
+  claim every stated: Vaccination {
+    if states_vaccination(line, stated) { succeeds and result == stated }
+  }
+
   [name, date_part, precision_part] =
     value_of(line).split(',').list() else fail FieldProblem.not_three_parts
   vaccine = tidy_name(name)
