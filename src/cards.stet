@@ -1,7 +1,11 @@
 // A whole card: checking its lines, and finding all that's wrong with them.
 
+part card_rules
+
 import time { Date }
-import ./fields { FieldProblem, Kind, Vaccination }
+import ./fields {
+  FieldProblem, Kind, Vaccination, states_animal, states_intake, states_vaccination,
+}
 
 pub type Line { pub readonly number: Int, pub readonly bytes: List<u8>, pub readonly kind: Kind }
   claim @kind == fields.kind_of(@bytes)
@@ -43,6 +47,12 @@ fn find_single(lines: [Line], kind: Kind, edit faults: List<Fault>) -> Int? {
     }
   }
 
+  claim if kind is :animal | :intake { only_gains_true_faults(lines, old faults, faults) }
+  claim if result is none { blames(faults, lines[0]) }
+  claim every at, line in lines {
+    if line.kind == kind and result != at { blames(faults, line) }
+  }
+
   first = lines.find_where(line => line.kind == kind) else {
     faults.push(Fault { line: lines[0].number, problem: :missing(kind) })
     return none
@@ -59,6 +69,15 @@ fn find_single(lines: [Line], kind: Kind, edit faults: List<Fault>) -> Int? {
 
 fn find_animal(lines: [Line], edit faults: List<Fault>) -> Text? {
   require not lines.is_empty()
+  claim only_gains_true_faults(lines, old faults, faults)
+  claim blames_single(faults, lines, :animal)
+  claim if faults.size == (old faults).size {
+    result is some(animal)
+      and lines.count(line => line.kind == :animal) == 1
+      and every line in lines {
+        if line.kind is :animal { states_animal(line.bytes, animal) }
+      }
+  }
 
   line = lines[try find_single(lines, :animal, edit faults)]
   fields.read_animal(line.bytes) catch e {
@@ -69,6 +88,14 @@ fn find_animal(lines: [Line], edit faults: List<Fault>) -> Text? {
 
 fn find_intake(lines: [Line], edit faults: List<Fault>) -> Date? {
   require not lines.is_empty()
+  claim only_gains_true_faults(lines, old faults, faults)
+  claim blames_single(faults, lines, :intake)
+  claim every day: Date { has_intake(lines, day) == (result == day) }
+  claim if faults.size == (old faults).size {
+    result is some(day) and lines.count(line => line.kind == :intake) == 1 and every line in lines {
+      if line.kind is :intake { states_intake(line.bytes, day) }
+    }
+  }
 
   line = lines[try find_single(lines, :intake, edit faults)]
   fields.read_intake(line.bytes) catch e {
@@ -87,20 +114,20 @@ fn check_vaccination(line: Line, intake: Date?) -> Vaccination {
   vaccination
 }
 
-spec fn vaccination_on(line: Line) -> Vaccination? {
-  fields.read_vaccination(line.bytes) catch _ { return none }
-}
-
-// Every vaccination line can be read, and the list is what they say, in order.
-spec fn lists_all(vaccinations: [Vaccination], lines: [Line]) -> Bool {
-  stated = lines.filter(line => line.kind is :vaccination)
-  vaccinations.size == stated.size
-    and every at, line in stated { vaccination_on(line) == vaccinations[at] }
-}
-
 fn read_vaccinations(lines: [Line], intake: Date?, edit faults: List<Fault>) -> List<Vaccination> {
+  proved require every day: Date { has_intake(lines, day) == (intake == day) }
   claim faults.size >= (old faults).size
   claim if faults.size == (old faults).size { lists_all(result, lines) }
+  claim only_gains_true_faults(lines, old faults, faults)
+  claim every line in lines {
+    if line.kind is :vaccination and not is_well_formed(line) { blames(faults, line) }
+  }
+
+  claim every line in lines {
+    every stated: Vaccination {
+      if intake is some(day) and is_late(line, stated, day) { blames(faults, line) }
+    }
+  }
 
   var vaccinations = List<Vaccination>()
   for line in lines {
@@ -116,9 +143,36 @@ fn read_vaccinations(lines: [Line], intake: Date?, edit faults: List<Fault>) -> 
   vaccinations
 }
 
+// Finds lines that aren't fields, and a missing `end`.
+fn check_layout(lines: [Line], edit faults: List<Fault>) {
+  require not lines.is_empty()
+  claim only_gains_true_faults(lines, old faults, faults)
+  claim every at, line in lines {
+    if has_problem(lines, at, :not_a_field) or has_problem(lines, at, :no_end) {
+      blames(faults, line)
+    }
+  }
+
+  for line in lines {
+    if line.kind is :not_a_field {
+      faults.push(Fault { line: line.number, problem: :not_a_field })
+    }
+  }
+
+  last = lines[lines.size - 1]
+  if last.kind is not :end { faults.push(Fault { line: last.number, problem: :no_end }) }
+}
+
 // Checks one card's lines, up to and including its `end`. It fails with a Rejection.
 pub fn check(lines: [Line]) -> Card {
   require not lines.is_empty()
+  claim succeeds == is_valid(lines)
+  claim if succeeds {
+    every line in lines {
+      if line.kind is :animal { states_animal(line.bytes, result.animal) }
+    }
+  }
+
   claim if succeeds {
     result.extensions == lines.filter(line => line.kind is :extension).map(line => line.bytes)
   }
@@ -136,26 +190,31 @@ pub fn check(lines: [Line]) -> Card {
     }
   }
 
+  // A rejection names every line that's at fault, and no other.
   claim if fails Rejection(rejection) { not rejection.faults.is_empty() }
+  claim if fails Rejection(rejection) { are_true_of(lines, rejection.faults) }
+  claim if fails Rejection(rejection) { blames_all(rejection.faults, lines) }
+  claim if fails Rejection(rejection) { rejection.first_line == lines[0].number }
+  claim if fails Rejection(rejection) and rejection.animal is some(named) {
+    any line in lines { line.kind is :animal and states_animal(line.bytes, named) }
+  }
 
   var faults = List<Fault>()
   animal = find_animal(lines, edit faults)
   intake = find_intake(lines, edit faults)
   vaccinations = read_vaccinations(lines, intake, edit faults)
-  for line in lines {
-    if line.kind is :not_a_field {
-      faults.push(Fault { line: line.number, problem: :not_a_field })
-    }
-  }
-
-  last = lines[lines.size - 1]
-  if last.kind is not :end { faults.push(Fault { line: last.number, problem: :no_end }) }
+  check_layout(lines, edit faults)
+  prove are_true_of(lines, faults)
+  prove blames_single(faults, lines, :animal)
+  prove blames_single(faults, lines, :intake)
+  prove blames_all(faults, lines)
 
   if faults.is_empty() and animal is some(name) and intake is some(day) {
     extensions = lines.filter(line => line.kind is :extension).map(line => line.bytes)
     return Card { animal: name, intake: day, vaccinations, extensions }
   }
 
+  proof valid_card_has_no_fault(lines, faults[0])
   faults.sort_by(fault => fault.line)
   fail Rejection { first_line: lines[0].number, animal, faults }
 }
