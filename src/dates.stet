@@ -120,6 +120,29 @@ pub fn parse(text: [u8], precision: Precision) -> StatedDate {
   }
 }
 
+spec fn digit(n: Int) -> u8 { u8(48 + n.floor_mod(10)) }
+
+spec fn year_form(year: Int) -> [u8] {
+  [digit(year / 1000), digit(year / 100), digit(year / 10), digit(year)]
+}
+
+spec fn part_form(n: Int) -> [u8] { ['-', digit(n / 10), digit(n)] }
+
+pub spec fn written_form(date: StatedDate) -> [u8] {
+  claim spells(result, date)
+
+  match date {
+    :year(year) => year_form(year)
+    :month(it) => year_form(it.year) + part_form(it.month)
+    :day(it) => year_form(it.year) + part_form(it.month) + part_form(it.day)
+  }
+}
+
+// So a date's written form is the very text that it was read from.
+pub proof fn has_one_spelling(text: [u8], date: StatedDate) {
+  claim spells(text, date) == (text == written_form(date))
+}
+
 fn two_digits(n: Int) -> [u8; 2] {
   require 0 <= n <= 99
 
@@ -128,6 +151,7 @@ fn two_digits(n: Int) -> [u8; 2] {
 
 pub fn StatedDate.spelling(self) -> List<u8> {
   claim spells(result, self)
+  claim result == written_form(self)
 
   first = @first_day()
   whole = concat([
