@@ -6,21 +6,60 @@
 import ./cards { Line }
 import ./fields { byte_order_mark }
 
-pub type Splitter { line_number: Int, pending: List<Line> }
+spec fn has_no_end(lines: [Line]) -> Bool {
+  every line in lines { line.kind is not :end }
+}
 
-pub fn Splitter.new() -> Splitter { Splitter { line_number: 0, pending: [] } }
+spec fn without_blanks(lines: [Line]) -> [Line] { lines.filter(line => line.kind is not :blank) }
+
+pub type Splitter {
+  line_number: Int = 0,
+  pending: List<Line> = [],
+  added: ProofOnly<List<Line>> = proof_only([]),     // All of the input so far.
+  returned: ProofOnly<List<Line>> = proof_only([]),  // The lines of the cards returned so far.
+}
+  claim @line_number == @added.size
+  claim has_no_end(@pending)
+  // Each line that isn't blank is in just one card, in order and with its own number.
+  claim @returned + @pending == without_blanks(@added)
+  claim every index, line in @added { line.number == index + 1 }
+
+pub fn Splitter.new() -> Splitter {
+  claim result.added.is_empty() and result.returned.is_empty()
+
+  Splitter {}
+}
 
 // Takes the next line, without its LF, and returns the lines of the card that it closes, if any.
 pub fn Splitter.add(edit self, bytes: [u8]) -> List<Line>? {
+  // The line is unchanged, but a byte-order mark at the very start belongs to the file.
+  spec has_mark = (old @added).is_empty() and bytes.starts_with([0xef, 0xbb, 0xbf])
+  claim @added.last() is some(line)
+    and @added == old @added + [line]
+    and line.bytes == if has_mark { bytes[3..] } else { bytes }
+  claim @returned == old @returned + (result else [])
+
+  // A card runs to its first `end` line.
+  claim if result is some(card) {
+    card.last()?.kind == :end and has_no_end(card[..card.size - 1])
+  }
+
   @line_number += 1
   content = if @line_number == 1 { bytes.strip_prefix(byte_order_mark) else bytes } else { bytes }
   line = Line(@line_number, content)
+  @added = proof_only(@added + [line])
   kind = line.kind
   if kind is not :blank { @pending.push(line) }
-  if kind is :end { replace(edit @pending, []) } else { none }
+  if kind is not :end { return none }
+
+  @returned = proof_only(@returned + @pending)
+  replace(edit @pending, [])
 }
 
 // Returns the lines of a card that the input left open.
 pub fn Splitter.finish(take self) -> List<Line>? {
+  claim @returned + (result else []) == without_blanks(@added)
+  claim if result is some(card) { not card.is_empty() and has_no_end(card) }
+
   if @pending.is_empty() { none } else { @pending }
 }
