@@ -166,6 +166,8 @@ fn check_layout(lines: [Line], edit faults: List<Fault>) {
 // Checks one card's lines, up to and including its `end`. It fails with a Rejection.
 pub fn check(lines: [Line]) -> Card {
   require not lines.is_empty()
+  claim never panics
+  claim terminates
   claim succeeds == is_valid(lines)
   claim if succeeds {
     every line in lines {

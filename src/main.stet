@@ -42,6 +42,20 @@ fn Outcome.worsen(edit self, other: Outcome) {
 }
 
 fn handle_card(source: Str, lines: [cards.Line]) -> Outcome {
+  claim if succeeds { result is :valid | :rejected }
+
+  // Unless output is lost, a card is either written out or explained, and never both.
+  claim if succeeds and cards.check(lines) returns valid {
+    result == :valid and io.printed() == tidy.form_of(valid) and not io.print_error called
+  }
+
+  claim if cards.check(lines) fails why {
+    succeeds
+      and result == :rejected
+      and not io.write_stdout called
+      and io.print_error(messages.explain(source, why)) called
+  }
+
   card = cards.check(lines) catch rejection {
     io.print_error(messages.explain(source, rejection))
     return :rejected
@@ -52,10 +66,24 @@ fn handle_card(source: Str, lines: [cards.Line]) -> Outcome {
 }
 
 fn handle_cards(source: Str, take input: io.Reader) -> Outcome {
+  // Each line that's read goes to the splitter, and each card that it returns is handled.
+  claim after io.Reader.read_until returned some(line) { Splitter.add(bytes: line) called }
+  claim after Splitter.add returned some(card) { handle_card(lines: card) called }
+  claim after Splitter.finish returned some(card) { handle_card(lines: card) called }
+  claim if succeeds {
+    last io.Reader.read_until returned none and Splitter.finish called
+  }
+
+  claim if succeeds {
+    result == if handle_card returned :rejected { :rejected } else { :valid }
+  }
+
   var splitter = Splitter(), outcome = Outcome.valid
 
   // Reading by lines would drop a CR, which an extension field has to keep.
   while input.read_until('\n') is some(line) {
+    invariant outcome == if handle_card returned :rejected { :rejected } else { :valid }
+
     if splitter.add(line) is some(lines) { outcome.worsen(handle_card(source, lines)) }
   }
 
