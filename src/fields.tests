@@ -56,3 +56,16 @@ test "two vaccinations on one line aren't taken for one" {
     "vaccination: rabies, 2099, year, lepto, 2020, year"
   ) fails :not_three_parts
 }
+
+test "a field's name alone decides its kind" (value: List<u8>) {
+  for (name, kind) in [
+    ("Animal", Kind.animal),
+    (" intake", :intake),
+    ("vaccination\t", :vaccination),
+    ("vaccinations", :extension),
+    ("end", :extension),
+    (" ", :not_a_field),
+  ] {
+    expect kind_of(concat([name, ":", value])) == kind
+  }
+}

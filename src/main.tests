@@ -111,3 +111,40 @@ test "the help shows a card, and a wrong option is refused" with scenarios {
     expect run_command("--fast").exit_code == 2
   })
 }
+
+test "input may arrive a byte at a time, and a card comes out as soon as it ends" with scenarios {
+  with_tool(() => {
+    card = "animal: Zoë\nintake: 2026-01-01\ndiet: fish\r\nend\n"
+    process = start_command("")
+    for byte in "\u{feff}{card}".bytes {
+      expect process.stdout() == ""
+      process.type_bytes([byte])
+      expect process.wait_for_exit(1s) is none
+    }
+
+    expect process.stdout() == "{card}\n"
+    process.close_input()
+    expect process.wait_for_exit(1m) == 0
+  })
+}
+
+test "a disk that fails is never taken for the end of a file" with scenarios {
+  with_tool(() => {
+    long = tib + rex.replace("fish", "fish".repeat(50_000))  // This takes several reads.
+    scenarios.write_file("long", long)
+    complaint = "long: can't be read: the system reported an error\n"
+    var endings = List<CommandResult>()
+    for call in 0..10 {
+      scenarios.main_host().edit_disk(disk => disk.failing_calls = [call])
+      endings.push_unique(run_command("long"))
+    }
+
+    // It fails at the start, inside the second card, at the read that finds the end, or not at all.
+    expect endings == [
+      CommandResult { exit_code: 2, stderr: complaint },
+      CommandResult { exit_code: 2, stdout: tib, stderr: complaint },
+      CommandResult { exit_code: 2, stdout: long, stderr: complaint },
+      CommandResult { stdout: long },
+    ]
+  })
+}
