@@ -148,3 +148,11 @@ test "a disk that fails is never taken for the end of a file" with scenarios {
     ]
   })
 }
+
+test "a zero-width space in its name doesn't get a late vaccination through" with scenarios {
+  with_tool(() => {
+    ending = run_command("", input: late.replace("vaccination", "\u{200b}vaccination") + tib)
+    expect (ending.exit_code, ending.stdout) == (1, tib)
+    expect ending.stderr.contains("(stdin):4: ")
+  })
+}
