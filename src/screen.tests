@@ -1,0 +1,26 @@
+// What a person can't see on a screen. This is for tests, and shares no code with the program.
+import unicode
+
+fn characters_with(property: Str) -> List<Char> {
+  ranges = unicode.property_ranges(property) else panic("Unicode has this property")
+  var found = List<Char>()
+  for range in ranges.chunks(2) {
+    for code in range[0]..=range[1] {
+      found.push(Char.of(u32(code)) else panic("it's a character"))
+    }
+  }
+
+  found
+}
+
+fn all_invisible() -> List<List<u8>> {
+  controls = characters_with("Control").filter(c => not c.is_space())
+  (controls + characters_with("Default_Ignorable_Code_Point")).map(c => "{c}".into_bytes())
+}
+
+// Each character that doesn't show, in UTF-8.
+pub const invisible: List<List<u8>> = all_invisible()
+
+// An extension needn't be UTF-8, and this is how older Windows programs write these two.
+pub const latin1_soft_hyphen: List<u8> = [0xad]
+pub const latin1_no_break_space: List<u8> = [0xa0]
