@@ -19,7 +19,7 @@ spec fn is_well_formed(line: Line) -> Bool {
     :intake => any day: Date { states_intake(line.bytes, day) }
     :vaccination => any stated: Vaccination { states_vaccination(line.bytes, stated) }
     :blank | :end | :extension => true
-    :not_a_field => false
+    :not_a_field | :disguised => false
   }
 }
 
@@ -51,8 +51,9 @@ pub spec fn is_valid(lines: [Line]) -> Bool {
 spec fn has_problem(lines: [Line], at: Int, problem: Problem) -> Bool {
   line = lines.get(at) else return false
   match problem {
-    :bad_field(_) => line.kind is not :not_a_field and not is_well_formed(line)
+    :bad_field(_) => line.kind is :animal | :intake | :vaccination and not is_well_formed(line)
     :not_a_field => line.kind is :not_a_field
+    :disguised => line.kind is :disguised
     :missing(kind) => at == 0
       and kind is :animal | :intake
       and every each in lines { each.kind != kind }

@@ -27,6 +27,7 @@ pub type Card {
 pub type Problem =
   | bad_field(FieldProblem)
   | not_a_field
+  | disguised
   | missing(Kind)
   | repeated(Kind, first_line: Int)
   | after_intake(Vaccination, intake: Date)
@@ -143,12 +144,12 @@ fn read_vaccinations(lines: [Line], intake: Date?, edit faults: List<Fault>) -> 
   vaccinations
 }
 
-// Finds lines that aren't fields, and a missing `end`.
+// Finds lines that aren't fields or are disguised, and a missing `end`.
 fn check_layout(lines: [Line], edit faults: List<Fault>) {
   require not lines.is_empty()
   claim only_gains_true_faults(lines, old faults, faults)
   claim every at, line in lines {
-    if has_problem(lines, at, :not_a_field) or has_problem(lines, at, :no_end) {
+    if line.kind is :not_a_field | :disguised or has_problem(lines, at, :no_end) {
       blames(faults, line)
     }
   }
@@ -156,6 +157,8 @@ fn check_layout(lines: [Line], edit faults: List<Fault>) {
   for line in lines {
     if line.kind is :not_a_field {
       faults.push(Fault { line: line.number, problem: :not_a_field })
+    } else if line.kind is :disguised {
+      faults.push(Fault { line: line.number, problem: :disguised })
     }
   }
 

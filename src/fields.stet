@@ -2,11 +2,20 @@
 
 import time { Date }
 import unicode
+import ./appearance
 import ./dates { DateProblem, Precision, StatedDate }
 
 pub const byte_order_mark = "\u{feff}"
 
-pub type Kind = blank | end | animal | intake | vaccination | extension | not_a_field
+pub type Kind =
+  | blank
+  | end
+  | animal
+  | intake
+  | vaccination
+  | extension
+  | not_a_field
+  | disguised  // A person would see a familiar field here, but it can't be read as one.
 
 // A familiar name is recognized generously, since a vaccination that was taken for an extension
 // would go unchecked. Files that were joined together can have a byte-order mark on any line.
@@ -14,7 +23,15 @@ fn keyword(name: [u8]) -> Text {
   unicode.trim(name.utf8_lossy().trim_prefix(byte_order_mark)).lower_ascii()
 }
 
+// A disguised line is refused and not mended, since what can't be seen in it may be damage.
 pub fn kind_of(line: [u8]) -> Kind {
+  kind = kind_as_written(line)
+  if kind is :extension and is_familiar(appearance.visible_text(line)) { :disguised } else { kind }
+}
+
+fn is_familiar(line: [u8]) -> Bool { kind_as_written(line) is :animal | :intake | :vaccination }
+
+fn kind_as_written(line: [u8]) -> Kind {
   (name, value) = line.cut(':')
   kind_named(keyword(name), has_colon: value is not none)
 }

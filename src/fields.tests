@@ -24,6 +24,11 @@ test "lines that aren't fields" {
   expect kind_of(each("vaccination rabies, 2025, year", ": no name", "ended")) == :not_a_field
 }
 
+test "a run of NULs, as a crash can leave in a file, is never taken for white space" {
+  expect kind_of(each("\u{0}\u{0}", "\u{0}\u{0}end")) == :not_a_field
+  expect kind_of("\u{0}\u{0}animal: K-1") == :disguised
+}
+
 test "an animal is any printable text" {
   expect read_animal("animal:  K-7: Zoë, a  beagle \r") == "K-7: Zoë, a  beagle"
   expect read_animal("animal: \u{a0}") fails :no_animal

@@ -36,6 +36,7 @@ test "each mistake in a card's layout is explained" {
     "vaccination: , 2025, year",
     "vaccination: a\tb, 2025, year",
     concat(["vaccination: ", [u8(0xe9)], ", 2025, year"]),
+    "vacci\u{ad}nation: rabies, 2025, year",
   ]) == """
     in:1: rejected a card
     in:1:   the animal's identity is blank
@@ -46,7 +47,8 @@ test "each mistake in a card's layout is explained" {
     in:5:   the vaccine's name is blank
     in:6:   the name has a control character in it
     in:7:   this field isn't UTF-8 text
-    in:7:   the input stops before the card's "end" line
+    in:8:   the field's name has an invisible character in it, so please retype it
+    in:8:   the input stops before the card's "end" line
     """
 }
 
