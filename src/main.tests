@@ -156,3 +156,13 @@ test "a zero-width space in its name doesn't get a late vaccination through" wit
     expect ending.stderr.contains("(stdin):4: ")
   })
 }
+
+test "a lone CR before a late vaccination doesn't get it through" with scenarios {
+  with_tool(() => {
+    start = each("animal: Bo\ndiet: fish", "animal:")
+    card = "intake: 2026-03-14\n{start}\rvaccination: rabies, 2027, year\nend\n"
+    ending = run_command("", input: card + tib)
+    expect (ending.exit_code, ending.stdout) == (1, tib)
+    expect ending.stderr.contains("(stdin):{start.lines().size + 1}: ")
+  })
+}
