@@ -49,30 +49,70 @@ fn Disguise.field(self, name: Str, value: [u8]) -> List<u8> {
   concat([pieces.join(""), ":", value])
 }
 
-fn check_with(third_line: [u8]) -> cards.Card {
-  lines: [[u8]] = ["animal: Rex", "intake: 2026-03-14", third_line, "end"]
+fn card_with(third_line: [u8]) -> List<List<u8>> {
+  [copy "animal: Rex".bytes, copy "intake: 2026-03-14".bytes, third_line, copy "end".bytes]
+}
+
+fn check(lines: [List<u8>]) -> cards.Card {
   cards.check(List.filled_by(lines.size, at => cards.Line(at + 1, lines[at])))
 }
 
-fn lines_blamed(third_line: [u8]) -> List<Int> {
-  _ = check_with(third_line) catch rejection { return rejection.faults.map(fault => fault.line) }
+fn lines_blamed(lines: [List<u8>]) -> List<Int> {
+  _ = check(lines) catch rejection { return rejection.faults.map(fault => fault.line) }
   []
 }
 
 test "a bad field is refused however its name is disguised" (bad: BadField, disguise: Disguise) {
-  expect lines_blamed(disguise.field(bad.name, bad.value)) == [3]
+  expect lines_blamed(card_with(disguise.field(bad.name, bad.value))) == [3]
 }
 
 test "that holds for every invisible character, anywhere in a name" {
   for ghost in screen.invisible {
     for at in 0..="vaccination".size {
       line = "vaccination: rabies, 2027, year".bytes
-      expect lines_blamed(concat([line[..at], ghost, line[at..]])) == [3]
+      expect lines_blamed(card_with(concat([line[..at], ghost, line[at..]]))) == [3]
     }
   }
 }
 
 test "a kennel's own field keeps its invisible characters" (own: OwnName, disguise: Disguise) {
   line = disguise.field(own.written, " vaccination: rabies, 2027, year")
-  expect check_with(line).extensions == [line]
+  expect check(card_with(line)).extensions == [line]
+}
+
+const good_card: List<Text> = [
+  "animal: Rex",
+  "intake: 2026-03-14",
+  "vaccination: lepto, 2025, year",
+  "diet: a: b",
+  "end",
+]
+
+test "a bad field is refused after any line break, anywhere in a card" (
+  bad: BadField,
+  disguise: Disguise,
+) {
+  field = disguise.field(bad.name, bad.value)
+  for line_break in screen.line_breaks {
+    for at, line in good_card {
+      for cut in 1..=line.size {
+        var lines = good_card.map(each => copy each.bytes)
+        lines[at] = concat([line[..cut], line_break, field])
+        expect lines_blamed(lines).has(at + 1)
+      }
+    }
+  }
+}
+
+test "a kennel's own field keeps its line breaks" (own: OwnName, disguise: Disguise) {
+  for line_break in screen.line_breaks {
+    rest = disguise.field(own.written, " fish")
+    line = concat(["note: see", line_break, "intake", line_break, rest, line_break])
+    expect check(card_with(line)).extensions == [line]
+  }
+}
+
+test "a line break at either end of a field is just white space" {
+  line_break = each(screen.line_breaks)
+  expect lines_blamed(good_card.map(line => concat([line_break, line, line_break]))) == []
 }

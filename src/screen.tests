@@ -24,3 +24,6 @@ pub const invisible: List<List<u8>> = all_invisible()
 // An extension needn't be UTF-8, and this is how older Windows programs write these two.
 pub const latin1_soft_hyphen: List<u8> = [0xad]
 pub const latin1_no_break_space: List<u8> = [0xa0]
+
+// Besides LF, these are where Unicode requires a new line.
+pub const line_breaks: List<Text> = ["\r", "\u{b}", "\u{c}", "\u{85}", "\u{2028}", "\u{2029}"]
