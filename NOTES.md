@@ -4,9 +4,6 @@
 - **Is a misspelled field name a mistake or an extension?** The spec says that unfamiliar fields are
   preserved, so `vacination: …` is copied as an extension field, and its date isn't checked. Making
   extensions start with a prefix such as `x-` would catch that, but would reject unfamiliar fields.
-- **May an extension have a CR in the middle of its line?** Only LF ends a line, and an extension
-  keeps every byte. So a vaccination that follows one after a lone CR is copied as part of it, and
-  isn't checked, though some editors show it on a line of its own.
 - **May the intake date be vague?** The spec gives a precision only to vaccination dates, so the
   intake date has to be an exact day.
 

@@ -12,13 +12,23 @@ fn stray_byte(byte: u8) -> Char {
   if byte is 0xa0 | 0xad { Char(byte) } else { '\u{fffd}' }
 }
 
-pub fn visible_text(bytes: [u8]) -> Text {
-  var text = "", at = 0
+// Editors and other programs may start a new line at any of these.
+fn is_line_break(c: Char) -> Bool { c is '\n'..='\r' | '\u{85}' | '\u{2028}' | '\u{2029}' }
+
+// Returns each line that has something to see on it, without its invisible characters.
+pub fn visible_lines(bytes: [u8]) -> List<Text> {
+  var lines: List<Text> = [""], at = 0
   while at < bytes.size {
     (c, size) = bytes.decode_char(at) else (stray_byte(bytes[at]), 1)
-    if not is_invisible(c) { text.push_char(c) }
+    if is_line_break(c) {
+      lines.push("")
+    } else if not is_invisible(c) {
+      lines[lines.size - 1].push_char(c)
+    }
+
     at += size
   }
 
-  text
+  lines.retain(line => not unicode.trim(line).is_empty())
+  lines
 }

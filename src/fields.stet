@@ -15,7 +15,7 @@ pub type Kind =
   | vaccination
   | extension
   | not_a_field
-  | disguised  // A person would see a familiar field here, but it can't be read as one.
+  | disguised  // A person would see a familiar field here that wouldn't be checked.
 
 // A familiar name is recognized generously, since a vaccination that was taken for an extension
 // would go unchecked. Files that were joined together can have a byte-order mark on any line.
@@ -26,10 +26,15 @@ fn keyword(name: [u8]) -> Text {
 // A disguised line is refused and not mended, since what can't be seen in it may be damage.
 pub fn kind_of(line: [u8]) -> Kind {
   kind = kind_as_written(line)
-  if kind is :extension and is_familiar(appearance.visible_text(line)) { :disguised } else { kind }
+  for index, shown in appearance.visible_lines(line) {
+    is_checked = index == 0 and kind.is_familiar()
+    if kind_as_written(shown).is_familiar() and not is_checked { return :disguised }
+  }
+
+  kind
 }
 
-fn is_familiar(line: [u8]) -> Bool { kind_as_written(line) is :animal | :intake | :vaccination }
+fn Kind.is_familiar(self) -> Bool { self is :animal | :intake | :vaccination }
 
 fn kind_as_written(line: [u8]) -> Kind {
   (name, value) = line.cut(':')

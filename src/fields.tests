@@ -1,3 +1,5 @@
+import ./screen
+
 test "a familiar name is recognized in any case and spacing" {
   line = each(
     "vaccination:",
@@ -27,6 +29,10 @@ test "lines that aren't fields" {
 test "a run of NULs, as a crash can leave in a file, is never taken for white space" {
   expect kind_of(each("\u{0}\u{0}", "\u{0}\u{0}end")) == :not_a_field
   expect kind_of("\u{0}\u{0}animal: K-1") == :disguised
+}
+
+test "a line break before a field's colon doesn't let its value hide another field" {
+  expect kind_of("animal\r:\rvaccination: rabies, 2099, year") == :disguised
 }
 
 test "an animal is any printable text" {
@@ -62,7 +68,7 @@ test "two vaccinations on one line aren't taken for one" {
   ) fails :not_three_parts
 }
 
-test "a field's name alone decides its kind" (value: List<u8>) {
+test "a field's name decides its kind, unless its value hides another field" (value: List<u8>) {
   for (name, kind) in [
     ("Animal", Kind.animal),
     (" intake", :intake),
@@ -71,6 +77,7 @@ test "a field's name alone decides its kind" (value: List<u8>) {
     ("end", :extension),
     (" ", :not_a_field),
   ] {
-    expect kind_of(concat([name, ":", value])) == kind
+    expect kind_of(concat([name, ":", value]))
+      == if screen.has_field_below(value) { :disguised } else { kind }
   }
 }

@@ -39,7 +39,7 @@ fn describe(problem: Problem) -> Text {
   match problem {
     :bad_field(why) => describe_field(why)
     :not_a_field => "expected \"NAME: VALUE\" or \"end\""
-    :disguised => "the field's name has an invisible character in it, so please retype it"
+    :disguised => "an invisible character or a stray line break hides a field here, so retype it"
     :missing(kind) => "the card has no {kind.name} field"
     :repeated(kind, first_line) => "the card already has an {kind.name} field, on line {first_line}"
     :after_intake(vaccination, intake) => {

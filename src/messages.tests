@@ -47,7 +47,7 @@ test "each mistake in a card's layout is explained" {
     in:5:   the vaccine's name is blank
     in:6:   the name has a control character in it
     in:7:   this field isn't UTF-8 text
-    in:8:   the field's name has an invisible character in it, so please retype it
+    in:8:   an invisible character or a stray line break hides a field here, so retype it
     in:8:   the input stops before the card's "end" line
     """
 }

@@ -1,6 +1,7 @@
 // Compares the whole command with a slow model, which shares no code with it.
 import server/scenarios { start_command }
 import ./main as program
+import ./screen
 
 // There are few values, so that dates often tie, and some of them aren't in the calendar.
 table Year | number: Int {
@@ -143,6 +144,7 @@ fn Entry.complaint(self, intake: When?) -> Text? {
       date_complaint(when, detail, intake)
     :garbled(line) => line.complaint
     :stray(_) => "NAME: VALUE"
+    :extension(_, value) if screen.has_field_below(value) => "hides a field"
     :animal(_) | :extension(_, _) | :blank | :end => none
   }
 }
@@ -321,6 +323,7 @@ const few_lines: List<Entry> = [
   :vaccination(:phrase, leap_day, :month),
   :vaccination(:word, When { ..leap_day, month: :april }, :month),
   :extension(:closing, ['\r']),
+  :extension(:plain, "fish\rintake:"),
   :stray(:almost_end),
   :blank,
 ]
