@@ -166,3 +166,12 @@ test "a lone CR before a late vaccination doesn't get it through" with scenarios
     expect ending.stderr.contains("(stdin):{start.lines().size + 1}: ")
   })
 }
+
+test "a card whose animal is just a zero-width space is rejected" with scenarios {
+  with_tool(() => {
+    expect run_command("", input: tib.replace("Tib", "\u{200b}")) == CommandResult {
+      exit_code: 1,
+      stderr: "(stdin):1: rejected a card\n(stdin):1:   the animal's identity is blank\n",
+    }
+  })
+}
