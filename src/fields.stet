@@ -67,8 +67,10 @@ pub type FieldProblem =
 // The text after a line's first colon.
 spec fn written_value(line: [u8]) -> Str? { (try line.cut(':').1).utf8() }
 
+// It's safe to show, and there's something to see.
 spec fn is_name(text: Str) -> Bool {
-  text.size > 0 and every c in text.chars { not c.is_unsafe_to_print() }
+  every c in text.chars { not c.is_unsafe_to_print() }
+    and any c in text.chars { not c.is_space() and not unicode.is_default_ignorable(c) }
 }
 
 pub spec fn states_animal(line: [u8], animal: Str) -> Bool {
