@@ -4,8 +4,11 @@ import unicode
 
 // It leaves no mark, like a zero-width space, a soft hyphen or a NUL.
 fn is_invisible(c: Char) -> Bool {
-  unicode.is_default_ignorable(c) or (unicode.category(c) is :control and not c.is_space())
+  is_control = c is '\u{0}'..='\u{1f}' | '\u{7f}'..='\u{9f}'
+  unicode.is_default_ignorable(c) or (is_control and not c.is_space())
 }
+
+pub fn is_blank(text: Str) -> Bool { text.chars.all(c => c.is_space() or is_invisible(c)) }
 
 // A byte that isn't UTF-8 shows as something, unless it's Latin-1's no-break space or soft hyphen.
 fn stray_byte(byte: u8) -> Char {
@@ -29,6 +32,6 @@ pub fn visible_lines(bytes: [u8]) -> List<Text> {
     at += size
   }
 
-  lines.retain(line => not unicode.trim(line).is_empty())
+  lines.retain(line => not is_blank(line))
   lines
 }

@@ -111,7 +111,7 @@ pub fn read_animal(line: [u8]) -> Text {
   }
 
   animal = tidy_name(value_of(line))
-  if animal.is_empty() { fail FieldProblem.no_animal }
+  if appearance.is_blank(animal) { fail FieldProblem.no_animal }
   animal
 }
 
@@ -138,7 +138,7 @@ pub fn read_vaccination(line: [u8]) -> Vaccination {
   [name, date_part, precision_part] =
     value_of(line).split(',').list() else fail FieldProblem.not_three_parts
   vaccine = tidy_name(name)
-  if vaccine.is_empty() { fail FieldProblem.no_vaccine }
+  if appearance.is_blank(vaccine) { fail FieldProblem.no_vaccine }
 
   word = unicode.trim(precision_part)
   precision = Precision.from_name(word.lower_ascii()) else fail FieldProblem.unknown_precision(word)

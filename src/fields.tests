@@ -37,7 +37,8 @@ test "a line break before a field's colon doesn't let its value hide another fie
 
 test "an animal is any printable text" {
   expect read_animal("animal:  K-7: Zoë, a  beagle \r") == "K-7: Zoë, a  beagle"
-  expect read_animal("animal: \u{a0}") fails :no_animal
+  expect read_animal("animal: می\u{200c}شا") == "می\u{200c}شا"
+  expect read_animal(each("animal: \u{a0}", "animal: \u{feff} \u{3164}")) fails :no_animal
   expect read_animal(each("animal: a\rb", "animal: \u{1b}[2J")) fails :control_character
   expect read_animal(concat(["animal: ", [u8(0xff)]])) fails :not_utf8
 }
@@ -53,6 +54,7 @@ test "a vaccination has a vaccine, a date and a precision" {
   expect read_vaccination("vaccination:kennel cough ,2025,\tYear\r")
     == Vaccination { vaccine: "kennel cough", date: :year(2025) }
   expect read_vaccination("vaccination: , 2025, year") fails :no_vaccine
+  expect read_vaccination("vaccination: \u{200b}, 2025, year") fails :no_vaccine
   expect read_vaccination("vaccination: rabies, 2025") fails :not_three_parts
   expect read_vaccination("vaccination: rabies, 2025, week") fails :unknown_precision("week")
   expect read_vaccination("vaccination: rabies, 2025, day") fails :bad_vaccination_date(
