@@ -25,6 +25,13 @@ cmp odd out
 cat odd | expect_exit 0
 cmp odd out
 
+# A rejection that can't be written is lost output, and the valid cards still come out.
+{ printf 'animal: K-2\nend\n'; cat odd; } > mixed
+code=0
+"$PROGRAM" mixed > out 2> /dev/full || code=$?
+[ "$code" = 3 ] || { echo "a lost rejection: exit $code, not 3"; exit 1; }
+cmp odd out
+
 # Of all the days 00 to 32 in the months 00 to 13, a 400-year cycle has 146,097 real ones.
 awk 'BEGIN {
   for (y = 1801; y <= 2200; y++) for (m = 0; m <= 13; m++) for (d = 0; d <= 32; d++)
