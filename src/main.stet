@@ -109,6 +109,10 @@ fn run(options: Options) -> Outcome {
 }
 
 fn main() -> u8 {
+  // A run never ends as usual if part of what it had to say was lost.
+  claim if Stderr.write returned :failed(_) { result == 3 }
+  claim if io.write_stdout failed { result == 3 }
+
   options = cli.read<Options>("cards") catch e { return cli.report(e) }
   outcome = run(options) catch lost {
     return io.report(output_lost_exit_code, "cards: the output is incomplete: {lost.cause.reason}")
