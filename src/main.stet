@@ -35,37 +35,58 @@ table Outcome | exit_code: u8 {
   valid       | 0
   rejected    | 1
   unreadable  | 2
+  unexplained | output_lost_exit_code
 }
 
 fn Outcome.worsen(edit self, other: Outcome) {
   if other.exit_code > @exit_code { self = other }
 }
 
+// Says what went wrong. If that can't be written the run goes on, for the sake of the valid cards.
+// This isn't io.print_error, which ignores a failure. Nothing is escaped here.
+fn complain(outcome: Outcome, message: Str) -> Outcome {
+  if Stderr.write("{message}\n") is :done { outcome } else { :unexplained }
+}
+
+spec fn has_lost_a_message() -> Bool { Stderr.write returned :failed(_) }
+
+// The worst that has come of the cards so far.
+spec fn outcome_of_cards() -> Outcome {
+  if has_lost_a_message() {
+    :unexplained
+  } else if handle_card returned :rejected {
+    :rejected
+  } else {
+    :valid
+  }
+}
+
 fn handle_card(source: Str, lines: [cards.Line]) -> Outcome {
-  claim if succeeds { result is :valid | :rejected }
+  claim if succeeds { result is not :unreadable and io.write_stdout never failed }
+  claim has_lost_a_message() == (succeeds and result is :unexplained)
 
   // Unless output is lost, a card is either written out or explained, and never both.
   claim if succeeds and cards.check(lines) returns valid {
-    result == :valid and io.printed() == tidy.form_of(valid) and not io.print_error called
+    result == :valid and io.printed() == tidy.form_of(valid) and not Stderr.write called
   }
 
   claim if cards.check(lines) fails why {
     succeeds
-      and result == :rejected
+      and result == if has_lost_a_message() { :unexplained } else { :rejected }
       and not io.write_stdout called
-      and io.print_error(messages.explain(source, why)) called
+      and Stderr.write("{messages.explain(source, why)}\n") called
   }
 
   card = cards.check(lines) catch rejection {
-    io.print_error(messages.explain(source, rejection))
-    return :rejected
+    return complain(:rejected, messages.explain(source, rejection))
   }
 
   io.write_stdout(tidy.write(card)) catch cause { fail OutputLost { cause } }
   :valid
 }
 
-fn handle_cards(source: Str, take input: io.Reader) -> Outcome {
+// This edits the outcome, so that it isn't forgotten if a later read fails.
+fn handle_cards(source: Str, take input: io.Reader, edit outcome: Outcome) {
   // Each line that's read goes to the splitter, and each card that it returns is handled.
   claim after io.Reader.read_until returned some(line) { Splitter.add(bytes: line) called }
   claim after Splitter.add returned some(card) { handle_card(lines: card) called }
@@ -74,33 +95,39 @@ fn handle_cards(source: Str, take input: io.Reader) -> Outcome {
     last io.Reader.read_until returned none and Splitter.finish called
   }
 
-  claim if succeeds {
-    result == if handle_card returned :rejected { :rejected } else { :valid }
-  }
+  claim outcome.exit_code == max((old outcome).exit_code, outcome_of_cards().exit_code)
+  claim if io.write_stdout failed { fails OutputLost(_) }
 
-  var splitter = Splitter(), outcome = Outcome.valid
+  var splitter = Splitter()
 
   // Reading by lines would drop a CR, which an extension field has to keep.
   while input.read_until('\n') is some(line) {
-    invariant outcome == if handle_card returned :rejected { :rejected } else { :valid }
+    invariant outcome.exit_code == max((old outcome).exit_code, outcome_of_cards().exit_code)
 
     if splitter.add(line) is some(lines) { outcome.worsen(handle_card(source, lines)) }
   }
 
   if splitter.finish() is some(lines) { outcome.worsen(handle_card(source, lines)) }
-  outcome
 }
 
 // Reads standard input if there's no path.
 fn handle_input(path: Path?) -> Outcome {
+  claim if succeeds and has_lost_a_message() { result is :unexplained }
+  claim if succeeds { io.write_stdout never failed }
+
   source = if path is some(file) { printf.replace_control_chars(file.display()) } else { "(stdin)" }
-  handle_cards(source, io.reader_or_stdin(path)) catch io.Error(e) {
-    io.print_error("{source}: can't be read: {e.reason}")
-    Outcome.unreadable
+  var outcome = Outcome.valid
+  handle_cards(source, io.reader_or_stdin(path), edit outcome) catch io.Error(e) {
+    outcome.worsen(complain(:unreadable, "{source}: can't be read: {e.reason}"))
   }
+
+  outcome
 }
 
 fn run(options: Options) -> Outcome {
+  claim if succeeds and has_lost_a_message() { result is :unexplained }
+  claim if succeeds { io.write_stdout never failed }
+
   if options.files.is_empty() { return handle_input(none) }
 
   var outcome = Outcome.valid
@@ -110,7 +137,7 @@ fn run(options: Options) -> Outcome {
 
 fn main() -> u8 {
   // A run never ends as usual if part of what it had to say was lost.
-  claim if Stderr.write returned :failed(_) { result == 3 }
+  claim if has_lost_a_message() { result == 3 }
   claim if io.write_stdout failed { result == 3 }
 
   options = cli.read<Options>("cards") catch e { return cli.report(e) }

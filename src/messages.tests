@@ -58,3 +58,20 @@ test "a card can't send escape codes to the terminal through a message" {
     in:2:   the intake date "\u{fffd}[2J" isn't written as YYYY-MM-DD
     """
 }
+
+// The program writes a rejection to standard error as it is, with no escaping of its own.
+test "nor through any other part of a field" (text: Text) {
+  hostile = "\u{1b}\n\u{202e}{text}"
+  message = explained([
+    "animal: {each(text, hostile)}",
+    "intake: {hostile}",
+    "vaccination: {hostile}, 2025, year",
+    "vaccination: rabies, {hostile}, year",
+    "vaccination: rabies, 2025, {hostile}",
+    "{hostile}",
+  ])
+
+  for line in message.split('\n') {
+    expect line.starts_with("in:") and line.chars.all(c => not c.is_unsafe_to_print())
+  }
+}

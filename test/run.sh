@@ -25,12 +25,14 @@ cmp odd out
 cat odd | expect_exit 0
 cmp odd out
 
-# A rejection that can't be written is lost output, and the valid cards still come out.
+# A message that can't be written is lost output, and the valid cards still come out.
 { printf 'animal: K-2\nend\n'; cat odd; } > mixed
-code=0
-"$PROGRAM" mixed > out 2> /dev/full || code=$?
-[ "$code" = 3 ] || { echo "a lost rejection: exit $code, not 3"; exit 1; }
-cmp odd out
+for files in mixed 'nowhere odd'; do
+  code=0
+  "$PROGRAM" $files > out 2> /dev/full || code=$?
+  [ "$code" = 3 ] || { echo "$files, with its message lost: exit $code, not 3"; exit 1; }
+  cmp odd out
+done
 
 # Of all the days 00 to 32 in the months 00 to 13, a 400-year cycle has 146,097 real ones.
 awk 'BEGIN {
