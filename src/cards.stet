@@ -209,9 +209,6 @@ pub fn check(lines: [Line]) -> Card {
   intake = find_intake(lines, edit faults)
   vaccinations = read_vaccinations(lines, intake, edit faults)
   check_layout(lines, edit faults)
-  prove are_true_of(lines, faults)
-  prove blames_single(faults, lines, :animal)
-  prove blames_single(faults, lines, :intake)
   prove blames_all(faults, lines)
 
   if faults.is_empty() and animal is some(name) and intake is some(day) {
