@@ -87,7 +87,8 @@ fn handle_card(source: Str, lines: [cards.Line]) -> Outcome {
 
 // This edits the outcome, so that it isn't forgotten if a later read fails.
 fn handle_cards(source: Str, take input: io.Reader, edit outcome: Outcome) {
-  // Each line that's read goes to the splitter, and each card that it returns is handled.
+  // Each line that's read goes to the one splitter, and each card that it returns is handled.
+  claim Splitter.new.calls.size == 1
   claim after io.Reader.read_until returned some(line) { Splitter.add(bytes: line) called }
   claim after Splitter.add returned some(card) { handle_card(lines: card) called }
   claim after Splitter.finish returned some(card) { handle_card(lines: card) called }
