@@ -4,6 +4,15 @@
 - **Is a misspelled field name a mistake or an extension?** The spec says that unfamiliar fields are
   preserved, so `vacination: …` is copied as an extension field, and its date isn't checked. Making
   extensions start with a prefix such as `x-` would catch that, but would reject unfamiliar fields.
+  The same goes for `vaccination rabies: …`, whose colon is out of place, and for a name with a
+  letter from another alphabet that looks the same, such as a Cyrillic `а`.
+- **Should an extension that looks like a familiar field get its card rejected?** It does, even if
+  the hidden field would pass, and even if it's just a note with `intake:` after a lone CR. Copying
+  it would let a late vaccination through, and reading it as a field would change an extension.
+- **Should the output's own file be refused as an input?** It isn't. The second time that
+  `cards *.txt > checked.txt` is run, it reads back what it has just written, and repeats those
+  cards. With `cards a.txt > a.txt`, the shell empties the file first, and the run ends with 0,
+  since an input may have no cards.
 - **May the intake date be vague?** The spec gives a precision only to vaccination dates, so the
   intake date has to be an exact day.
 
