@@ -1,20 +1,7 @@
 # Notes
 
 ## Open questions about the spec
-- **Is a misspelled field name a mistake or an extension?** The spec says that unfamiliar fields are
-  preserved, so `vacination: …` is copied as an extension field, and its date isn't checked. Making
-  extensions start with a prefix such as `x-` would catch that, but would reject unfamiliar fields.
-  The same goes for `vaccination rabies: …`, whose colon is out of place, and for a name with a
-  letter from another alphabet that looks the same, such as a Cyrillic `а`.
-- **Should an extension that looks like a familiar field get its card rejected?** It does, even if
-  the hidden field would pass, and even if it's just a note with `intake:` after a lone CR. Copying
-  it would let a late vaccination through, and reading it as a field would change an extension.
-- **Should the output's own file be refused as an input?** It isn't. The second time that
-  `cards *.txt > checked.txt` is run, it reads back what it has just written, and repeats those
-  cards. With `cards a.txt > a.txt`, the shell empties the file first, and the run ends with 0,
-  since an input may have no cards.
-- **May the intake date be vague?** The spec gives a precision only to vaccination dates, so the
-  intake date has to be an exact day.
+None.
 
 ## Rules that must always hold
 1. My kennel's own fields come out exactly as they went in, and in the same order.
@@ -23,6 +10,10 @@
 4. A vague date isn't held against an animal if any day that it covers is on or before intake.
 5. A vague date is never turned into an exact day.
 6. No card goes missing: it comes out whole, or I'm told which lines got it rejected.
+7. A named input is never read while it's also the file that the cards are written to.
+8. No card passes in silence with an extension line that looks like a vaccination, by the rule in
+   README.md.
+9. A warning never changes a card's verdict, or a byte of what comes out.
 
 ## Other rules
 - Dates are in the Gregorian calendar, in the years 0001 to 9999. There's no year 0000.
