@@ -34,6 +34,15 @@ for files in mixed 'nowhere odd'; do
   cmp odd out
 done
 
+# The output isn't read back, which would list each animal twice.
+expect_exit 2 odd out
+cmp odd out
+expect_count 1 '^out: .*also the output' err
+
+# Nor is a file that the shell has just emptied taken for one with no cards.
+expect_exit 2 out
+expect_count 1 '^out: .*also the output' err
+
 # Of all the days 00 to 32 in the months 00 to 13, a 400-year cycle has 146,097 real ones.
 awk 'BEGIN {
   for (y = 1801; y <= 2200; y++) for (m = 0; m <= 13; m++) for (d = 0; d <= 32; d++)
