@@ -29,6 +29,7 @@ Options is cli.Cli { files as "FILE" }
 type OutputLost { cause: io.Error }
 
 const output_lost_exit_code = 3
+const output_path: Path = "/dev/stdout"
 
 // A run exits with the highest code of all that happened in it.
 table Outcome | exit_code: u8 {
@@ -109,6 +110,21 @@ fn handle_cards(source: Str, take input: io.Reader, edit outcome: Outcome) {
   }
 
   if splitter.finish() is some(lines) { outcome.worsen(handle_card(source, lines)) }
+}
+
+// A file is only read once it's known not to be the ordinary file that the cards are written to.
+claim never uses files except [io.open, io.stat, io.File.stat, io.File.reader, io.Reader.read_until]
+
+claim before io.File.reader(file, _, _) {
+  last io.File.stat(checked) returned input
+    and checked.handle == file.handle
+    and (input.kind is not :file or is_apart_from_output(input))
+}
+
+spec fn is_apart_from_output(input: io.Stat) -> Bool {
+  last io.stat(path) returned output
+    and path.display() == output_path.display()
+    and (output?.device != input.device or output?.inode != input.inode)
 }
 
 // Reads standard input if there's no path.
