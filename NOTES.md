@@ -18,3 +18,5 @@ None.
 ## Other rules
 - Dates are in the Gregorian calendar, in the years 0001 to 9999. There's no year 0000.
 - No date is compared with today's, so a card gets the same verdict whenever it's read.
+- The output's file is found through /dev/stdout. If looking that up fails, an ordinary file is
+  reported as unreadable. On a system that has no /dev/stdout, no input is taken for the output.

@@ -127,14 +127,30 @@ spec fn is_apart_from_output(input: io.Stat) -> Bool {
     and (output?.device != input.device or output?.inode != input.inode)
 }
 
+// Only an ordinary file counts. A terminal, say, can be both an input and the output.
+fn is_output(file: io.File) -> Bool {
+  input = file.stat()
+  input.kind is :file and io.stat(output_path) is some(output) and output.is_same_file(input)
+}
+
 // Reads standard input if there's no path.
+fn read_input(source: Str, path: Path?, edit outcome: Outcome) {
+  named = path else return handle_cards(source, io.stdin(), edit outcome)
+  file = io.open(named)
+  if is_output(file) {
+    outcome.worsen(complain(:unreadable, "{source}: can't be read: it's also the output"))
+  } else {
+    handle_cards(source, file.reader(), edit outcome)
+  }
+}
+
 fn handle_input(path: Path?) -> Outcome {
   claim if succeeds and has_lost_a_message() { result is :unexplained }
   claim if succeeds { io.write_stdout never failed }
 
   source = if path is some(file) { printf.replace_control_chars(file.display()) } else { "(stdin)" }
   var outcome = Outcome.valid
-  handle_cards(source, io.reader_or_stdin(path), edit outcome) catch io.Error(e) {
+  read_input(source, path, edit outcome) catch io.Error(e) {
     outcome.worsen(complain(:unreadable, "{source}: can't be read: {e.reason}"))
   }
 

@@ -27,7 +27,7 @@ cmp odd out
 
 # A message that can't be written is lost output, and the valid cards still come out.
 { printf 'animal: K-2\nend\n'; cat odd; } > mixed
-for files in mixed 'nowhere odd'; do
+for files in mixed 'nowhere odd' 'out odd'; do
   code=0
   "$PROGRAM" $files > out 2> /dev/full || code=$?
   [ "$code" = 3 ] || { echo "$files, with its message lost: exit $code, not 3"; exit 1; }
