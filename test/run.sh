@@ -34,6 +34,14 @@ for files in mixed 'nowhere odd' 'out odd'; do
   cmp odd out
 done
 
+# So is help, and the message about a wrong option.
+code=0
+"$PROGRAM" --help > /dev/full 2> err || code=$?
+[ "$code" = 3 ] || { echo "lost help: exit $code, not 3"; exit 1; }
+code=0
+"$PROGRAM" --fast 2> /dev/full || code=$?
+[ "$code" = 3 ] || { echo "a wrong option, with its message lost: exit $code, not 3"; exit 1; }
+
 # The output isn't read back, which would list each animal twice.
 expect_exit 2 odd out
 cmp odd out
