@@ -168,10 +168,16 @@ fn run(options: Options) -> Outcome {
   outcome
 }
 
+// Nothing is printed in a way that main's claims don't cover.
+claim never uses Stdout except [io.write_stdout, cli.read]
+claim before cli.read<Options>(_, _, _, _, prints_help) { not prints_help }
+claim never uses Log except [Stderr.write, io.report]
+
 fn main() -> u8 {
   // A run never ends as usual if part of what it had to say was lost.
   claim if has_lost_a_message() { result == 3 }
   claim if io.write_stdout failed { result == 3 }
+  claim if io.report called { result == 3 }  // It doesn't say whether its own line was lost.
 
   options = cli.read<Options>("cards") catch e { return cli.report(e) }
   outcome = run(options) catch lost {

@@ -108,7 +108,9 @@ test "lost output ends the run with 3" with scenarios {
 test "the help shows a card, and a wrong option is refused" with scenarios {
   with_tool(() => {
     expect run_command("--help").stdout.contains("vaccination: distemper, 2025-06, month")
-    expect run_command("--fast").exit_code == 2
+    expect run_command("--help").exit_code == 0
+    expect run_command("--fast")
+      == CommandResult { exit_code: 2, stderr: "cards: unknown option --fast (see --help)\n" }
   })
 }
 
