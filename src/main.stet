@@ -36,11 +36,16 @@ table Outcome | exit_code: u8 {
   valid       | 0
   rejected    | 1
   unreadable  | 2
+  misused     | 2
   unexplained | output_lost_exit_code
 }
 
 fn Outcome.worsen(edit self, other: Outcome) {
   if other.exit_code > @exit_code { self = other }
+}
+
+fn print(bytes: [u8]) {
+  io.write_stdout(bytes) catch cause { fail OutputLost { cause } }
 }
 
 // Says what went wrong. If that can't be written the run goes on, for the sake of the valid cards.
@@ -63,7 +68,10 @@ spec fn outcome_of_cards() -> Outcome {
 }
 
 fn handle_card(source: Str, lines: [cards.Line]) -> Outcome {
-  claim if succeeds { result is not :unreadable and io.write_stdout never failed }
+  claim if succeeds {
+    result is not :unreadable | :misused and io.write_stdout never failed
+  }
+
   claim has_lost_a_message() == (succeeds and result is :unexplained)
 
   // Unless output is lost, a card is either written out or explained, and never both.
@@ -82,7 +90,7 @@ fn handle_card(source: Str, lines: [cards.Line]) -> Outcome {
     return complain(:rejected, messages.explain(source, rejection))
   }
 
-  io.write_stdout(tidy.write(card)) catch cause { fail OutputLost { cause } }
+  print(tidy.write(card))
   :valid
 }
 
@@ -157,10 +165,19 @@ fn handle_input(path: Path?) -> Outcome {
   outcome
 }
 
-fn run(options: Options) -> Outcome {
+// Prints the help or what's wrong with the command line. cli.report wouldn't say if that was lost.
+fn show_usage(stop: cli.Error) -> Outcome {
+  if stop.reason is not :help { return complain(:misused, "cards: {stop} (see --help)") }
+
+  print(stop.help.map(line => "{line}\n").join(""))
+  :valid
+}
+
+fn run() -> Outcome {
   claim if succeeds and has_lost_a_message() { result is :unexplained }
   claim if succeeds { io.write_stdout never failed }
 
+  options = cli.read<Options>("cards", prints_help: false) catch stop { return show_usage(stop) }
   if options.files.is_empty() { return handle_input(none) }
 
   var outcome = Outcome.valid
@@ -179,8 +196,7 @@ fn main() -> u8 {
   claim if io.write_stdout failed { result == 3 }
   claim if io.report called { result == 3 }  // It doesn't say whether its own line was lost.
 
-  options = cli.read<Options>("cards") catch e { return cli.report(e) }
-  outcome = run(options) catch lost {
+  outcome = run() catch lost {
     return io.report(output_lost_exit_code, "cards: the output is incomplete: {lost.cause.reason}")
   }
 
