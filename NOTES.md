@@ -20,3 +20,6 @@ None.
 - No date is compared with today's, so a card gets the same verdict whenever it's read.
 - The output's file is found through /dev/stdout. If looking that up fails, an ordinary file is
   reported as unreadable. On a system that has no /dev/stdout, no input is taken for the output.
+- A card's warnings are written before the card.
+- In the rule for warnings, a space is any of Unicode's white space, in UTF-8. An invisible
+  character, such as a zero-width space, isn't one, whether it's beside the precision or before `x-`.

@@ -83,3 +83,34 @@ test "a field's name decides its kind, unless its value hides another field" (va
       == if screen.has_field_below(value) { :disguised } else { kind }
   }
 }
+
+test "a line looks like a vaccination if a precision follows its last comma" {
+  expect looks_like_vaccination(
+    each(
+      "vacination: rabies, 2027-01-01, day",
+      "vaccine: rabies,MONTH",
+      "note:,\u{a0}\tYear\u{3000} \r",
+      "a,b: c,,day",
+      "x: soon, day",
+      "box-worming: x-, month",
+      "\u{200b}x-worming: 2026, year",
+    )
+  )
+  expect looks_like_vaccination(concat([[u8(0xe9)], ": ", [u8(0xff)], ", day"]))
+  expect not looks_like_vaccination(
+    each(
+      "walks: day",
+      "diet: no chicken, twice a day",
+      "vacination: rabies, 2027-01-01",
+      "vacination: rabies, 2027, year,",
+      "vacination: rabies, 2027, years",
+      "vacination: rabies, year, 2027",
+      "walks, day: 2",
+    )
+  )
+}
+
+test "a name that begins with x- is a kennel's own, whatever follows" (rest: List<u8>) {
+  start = each("x-", "X-", " \t\u{a0}x-")
+  expect not looks_like_vaccination(concat([start, rest, ": Drontal, 2026-03, month"]))
+}

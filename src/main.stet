@@ -4,6 +4,7 @@ import cli
 import io
 import printf
 import ./cards
+import ./fields
 import ./messages
 import ./splitter { Splitter }
 import ./tidy
@@ -67,16 +68,46 @@ spec fn outcome_of_cards() -> Outcome {
   }
 }
 
+// There's a warning for each extension line that looks like a vaccination, in order.
+spec fn warnings_for(source: Str, lines: [cards.Line]) -> [[u8]] {
+  lines
+    .filter(line => line.kind is :extension and fields.looks_like_vaccination(line.bytes))
+    .map(line => "{messages.warning(source, line.number)}\n".bytes)
+}
+
+fn warn(source: Str, lines: [cards.Line]) -> Outcome {
+  claim Stderr.write.calls.map(call => call.args.bytes) == warnings_for(source, lines)
+  claim result == if has_lost_a_message() { :unexplained } else { :valid }
+
+  var outcome = Outcome.valid
+  for line in lines {
+    invariant outcome == if has_lost_a_message() { :unexplained } else { :valid }
+
+    if line.kind is :extension and fields.looks_like_vaccination(line.bytes) {
+      outcome.worsen(complain(:valid, messages.warning(source, line.number)))
+    }
+  }
+
+  outcome
+}
+
 fn handle_card(source: Str, lines: [cards.Line]) -> Outcome {
   claim if succeeds {
     result is not :unreadable | :misused and io.write_stdout never failed
   }
 
-  claim has_lost_a_message() == (succeeds and result is :unexplained)
+  claim if succeeds { has_lost_a_message() == (result is :unexplained) }
+
+  // The warnings go first, so that a run that's killed can't leave a card without them.
+  claim before io.write_stdout(_) {
+    Stderr.write.calls.map(call => call.args.bytes) == warnings_for(source, lines)
+  }
 
   // Unless output is lost, a card is either written out or explained, and never both.
   claim if succeeds and cards.check(lines) returns valid {
-    result == :valid and io.printed() == tidy.form_of(valid) and not Stderr.write called
+    result == if has_lost_a_message() { :unexplained } else { :valid }
+      and io.printed() == tidy.form_of(valid)
+      and Stderr.write.calls.map(call => call.args.bytes) == warnings_for(source, lines)
   }
 
   claim if cards.check(lines) fails why {
@@ -84,14 +115,16 @@ fn handle_card(source: Str, lines: [cards.Line]) -> Outcome {
       and result == if has_lost_a_message() { :unexplained } else { :rejected }
       and not io.write_stdout called
       and Stderr.write("{messages.explain(source, why)}\n") called
+      and Stderr.write.calls.size == 1
   }
 
   card = cards.check(lines) catch rejection {
     return complain(:rejected, messages.explain(source, rejection))
   }
 
+  outcome = warn(source, lines)
   print(tidy.write(card))
-  :valid
+  outcome
 }
 
 // This edits the outcome, so that it isn't forgotten if a later read fails.
@@ -105,7 +138,9 @@ fn handle_cards(source: Str, take input: io.Reader, edit outcome: Outcome) {
     last io.Reader.read_until returned none and Splitter.finish called
   }
 
-  claim outcome.exit_code == max((old outcome).exit_code, outcome_of_cards().exit_code)
+  // A lost warning isn't recorded if its card is lost too, since that failure ends the run with 3.
+  claim (fails OutputLost(_) and has_lost_a_message())
+    or outcome.exit_code == max((old outcome).exit_code, outcome_of_cards().exit_code)
   claim if io.write_stdout failed { fails OutputLost(_) }
 
   var splitter = Splitter()

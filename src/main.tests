@@ -177,3 +177,72 @@ test "a card whose animal is just a zero-width space is rejected" with scenarios
     }
   })
 }
+
+fn warning_at(place: Str) -> Text {
+  "{place}: warning: this looks like a vaccination, but was copied without being checked\n"
+}
+
+const card_start = "animal: K-1 Rex\nintake: 2026-03-14\n"
+
+test "a misspelled vaccination is copied with a warning" with scenarios {
+  with_tool(() => {
+    card = "{card_start}vacination: rabies, 2027-01-01, day\nend\n"
+    expect run_command("", input: card)
+      == CommandResult { stdout: "{card}\n", stderr: warning_at("(stdin):3") }
+  })
+}
+
+test "a warning has the line's number in the input, and the line keeps its CR" with scenarios {
+  with_tool(() => {
+    line = "Vaccination rabies: 2025-04 ,  MONTH \r\n"
+    card = "animal: K-1 Rex\r\n{line}intake: 2026-03-14\r\nvaccination: DHPP,2025,year\r\nend\r\n"
+    expect run_command("", input: card) == CommandResult {
+      stdout: "{card_start}vaccination: DHPP, 2025, year\n{line}end\n\n",
+      stderr: warning_at("(stdin):2"),
+    }
+  })
+}
+
+test "a warning names the file" with scenarios {
+  with_tool(() => {
+    card = "{card_start}diet: no chicken, twice a day\nv\u{430}ccination: rabies, 2027,year\nend\n"
+    scenarios.write_file("in.txt", card)
+    expect run_command("in.txt")
+      == CommandResult { stdout: "{card}\n", stderr: warning_at("in.txt:4") }
+  })
+}
+
+test "there's no warning for an x- name, or without a comma and a precision" with scenarios {
+  with_tool(() => {
+    own = " X-worming: Drontal, 2026-04, month\nwalks: day\nvacination: rabies, 2027-01-01\n"
+    card = "{card_start}{own}end\n"
+    expect run_command("", input: card) == CommandResult { stdout: "{card}\n" }
+  })
+}
+
+test "a rejected card gets no warning" with scenarios {
+  with_tool(() => {
+    mole = "animal: K-2 Mole\nintake: 2026-03\nvaccine: rabies, 2025, year\nend\n"
+    expect run_command("", input: "{mole}{card_start}end\n") == CommandResult {
+      exit_code: 1,
+      stdout: "{card_start}end\n\n",
+      stderr: """
+        (stdin):1: rejected the card for "K-2 Mole"
+        (stdin):2:   the intake date "2026-03" has less detail than day precision (YYYY-MM-DD)\n
+        """,
+    }
+  })
+}
+
+test "a hidden vaccination that would pass is rejected, and not just warned of" with scenarios {
+  with_tool(() => {
+    card = "{card_start}vaccination\u{200b}: rabies, 2025-01-01, day\nend\n"
+    expect run_command("", input: card) == CommandResult {
+      exit_code: 1,
+      stderr: """
+        (stdin):1: rejected the card for "K-1 Rex"
+        (stdin):3:   an invisible character or a stray line break hides a field here, so retype it\n
+        """,
+    }
+  })
+}

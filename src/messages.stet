@@ -1,4 +1,4 @@
-// The wording of rejections.
+// The wording of rejections and warnings.
 
 import printf
 import ./cards { Problem, Rejection }
@@ -59,4 +59,8 @@ pub fn explain(source: Str, rejection: Rejection) -> Text {
   }
 
   text
+}
+
+pub fn warning(source: Str, line: Int) -> Text {
+  "{source}:{line}: warning: this looks like a vaccination, but was copied without being checked"
 }

@@ -42,6 +42,13 @@ code=0
 "$PROGRAM" --fast 2> /dev/full || code=$?
 [ "$code" = 3 ] || { echo "a wrong option, with its message lost: exit $code, not 3"; exit 1; }
 
+# So is a warning, and both its card and the next still come out.
+{ start_card; printf 'vaccine: rabies, 2027, year\nend\n\n'; cat odd; } > doubtful
+code=0
+"$PROGRAM" doubtful > out 2> /dev/full || code=$?
+[ "$code" = 3 ] || { echo "a lost warning: exit $code, not 3"; exit 1; }
+cmp doubtful out
+
 # The output isn't read back, which would list each animal twice.
 expect_exit 2 odd out
 cmp odd out
@@ -79,3 +86,9 @@ sed 's/2026-03-14/2026-02-28/' large > late
 expect_exit 1 late
 expect_count 200000 'after intake' err
 [ ! -s out ]
+
+# With their names misspelled, each gets a warning instead.
+sed 's/^vaccination/vacination/' late > misspelled
+expect_exit 0 misspelled
+expect_count 200000 ': warning: ' err
+cmp misspelled out
