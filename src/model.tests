@@ -1,4 +1,5 @@
 // Compares the whole command with a slow model, which shares no code with it.
+import system
 import server/scenarios { start_command }
 import ./main as program
 import ./screen
@@ -66,11 +67,15 @@ table Name    | written: Str    | is_good: Bool {
   escape_code | "a\u{1b}[2J"    | false
 }
 
-table Label | written: Str {
-  plain     | "diet"
-  padded    | " Note "
-  longer    | "intake notes"
-  closing   | "end"
+table Label  | written: Str {
+  plain      | "diet"
+  padded     | " Note "
+  longer     | "intake notes"
+  closing    | "end"
+  misspelled | "vacination"
+  own        | "x-worming"
+  padded_own | "\u{a0} X-"
+  almost_own | "x ray-"
 }
 
 table Stray  | written: Str {
@@ -182,6 +187,38 @@ fn faults_of(card: [Numbered]) -> List<Complaint> {
   faults
 }
 
+// The rule for an extension's line, which this reads from its two ends.
+fn deserves_warning(line: [u8]) -> Bool {
+  var chars = system.decode_file_name(line).lower_ascii().char_list()
+  start = chars.find_where(c => not c.is_space()) else return false
+  if chars[start] == 'x' and chars.get(start + 1) == '-' { return false }
+
+  while chars[chars.size - 1].is_space() { _ = chars.pop() }
+  ["day", "month", "year"].any(word => {
+    chars.last_items(word.size) == word.char_list()
+      and chars[..chars.size - word.size].last_where(c => not c.is_space()) == ','
+  })
+}
+
+fn warning_at(line: Int) -> Complaint { Complaint { line, words: ": warning: " } }
+
+fn warnings_of(card: [Numbered]) -> List<Complaint> {
+  card
+    .filter(line => line.entry is :extension(_, _) and deserves_warning(line.entry.written()))
+    .map(line => warning_at(line.number))
+}
+
+fn warnings_of_tidy(output: [u8]) -> List<Complaint> {
+  var warnings = List<Complaint>()
+  for index, line in output.split('\n').list() {
+    if deserves_warning(line) and not line.starts_with("vaccination: ") {
+      warnings.push(warning_at(index + 1))
+    }
+  }
+
+  warnings
+}
+
 fn tidy_form(card: [Numbered]) -> List<u8> {
   var animal = "", intake = "", vaccinations = "", extensions = List<u8>()
   for line in card {
@@ -216,7 +253,8 @@ fn cards_in(entries: [Entry]) -> List<List<Numbered>> {
 // This avoids run_command, whose output is text, since an extension needn't be UTF-8.
 fn expect_run(input: [u8], output: [u8], complaints: [Complaint]) {
   process = start_command("", piped_input: input)
-  expect process.wait_for_exit(1m) == if complaints.is_empty() { 0 } else { 1 }
+  expect process.wait_for_exit(1m)
+    == if complaints.any(each => each.words == "rejected") { 1 } else { 0 }
   expect process.stdout_bytes() == output
 
   stderr = process.stderr()
@@ -243,6 +281,7 @@ fn expect_agreement(entries: [Entry]) {
     faults = faults_of(card)
     if faults.is_empty() {
       output.extend(tidy_form(card))
+      complaints.extend(warnings_of(card))
     } else {
       complaints.push(Complaint { line: card[0].number, words: "rejected" })
       complaints.extend(faults)
@@ -251,8 +290,33 @@ fn expect_agreement(entries: [Entry]) {
 
   scenarios.run(program.main, autostart: false, () => {
     expect_run(input_of(entries), output, complaints)
-    expect_run(output, output, [])
+    expect_run(output, output, warnings_of_tidy(output))
   })
+}
+
+// A value that's drawn freely seldom ends as a vaccination does, so these pieces go after it.
+table Gap   | written: Str {
+  nothing   | ""
+  space     | " "
+  mixed     | "\t\u{a0}\r"
+  invisible | "\u{200b}"
+}
+
+table Word | written: Str {
+  day      | "day"
+  month    | "MONTH"
+  year     | "Year"
+  plural   | "days"
+  phrase   | "a day"
+  split    | "mon th"
+  listed   | "year,"
+}
+
+data Ending { has_comma: Bool, before: Gap, word: Word, after: Gap }
+
+fn Ending.written(self) -> Text {
+  comma = if @has_comma { "," } else { "" }
+  "{comma}{@before.written}{@word.written}{@after.written}"
 }
 
 // Lines that are drawn freely seldom make a whole card, so these are drawn around a frame.
@@ -260,6 +324,7 @@ type Field =
   | vaccination(Name, When, Detail)
   | mislabeled(When, written: Detail, claimed: Detail)
   | extension(Label, value: List<u8>)
+  | lookalike(Label, value: List<u8>, Ending)
   | blank
 
 fn Field.entry(self) -> Entry {
@@ -267,6 +332,7 @@ fn Field.entry(self) -> Entry {
     :vaccination(name, when, detail) => :vaccination(name, when, detail)
     :mislabeled(when, written, claimed) => :mislabeled(when, written, claimed)
     :extension(label, value) => :extension(label, value)
+    :lookalike(label, value, ending) => :extension(label, concat([value, ending.written()]))
     :blank => :blank
   }
 }
@@ -339,4 +405,22 @@ test "every card of up to four lines and an end" with scenarios {
 
 test "every card that's cut off after up to two lines" with scenarios {
   expect_agreement(each(arrangements(2)))
+}
+
+test "every label with every ending, on a card that passes or one that doesn't" with scenarios {
+  var entries: List<Entry> = [:animal(each(Name.word, Name.empty)), :intake(leap_day, :day)]
+  for label in Label.all {
+    for before in Gap.all {
+      for word in Word.all {
+        for after in Gap.all {
+          for has_comma in [true, false] {
+            ending = Ending { has_comma, before, word, after }
+            entries.push(Field.lookalike(label, [0xe9], ending).entry())
+          }
+        }
+      }
+    }
+  }
+
+  expect_agreement(entries + [Entry.end])
 }
