@@ -55,7 +55,8 @@ table kind_named(name: Str, has_colon: Bool) -> Kind {
 // Whether an extension's line ends as a vaccination does, and isn't marked as a kennel's own.
 pub fn looks_like_vaccination(line: [u8]) -> Bool {
   (start, some(ending)) = line.cut_last(',') else return false
-  Precision.from_name(unicode.trim(ending.utf8_lossy()).lower_ascii()) is not none
+  word = ending.utf8() else return false
+  Precision.from_name(unicode.trim(word).lower_ascii()) is not none
     and not unicode.trim(start.utf8_lossy()).first_bytes(2).equals_no_case_ascii("x-")
 }
 
