@@ -22,4 +22,4 @@ None.
   reported as unreadable. On a system that has no /dev/stdout, no input is taken for the output.
 - A card's warnings are written before the card.
 - In the rule for warnings, a space is any of Unicode's white space, in UTF-8. An invisible
-  character, such as a zero-width space, isn't one, whether it's beside the precision or before `x-`.
+  character, such as a zero-width space, isn't one, either beside the precision or before `x-`.
