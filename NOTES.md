@@ -4,16 +4,20 @@
 None.
 
 ## Rules that must always hold
-1. My kennel's own fields come out exactly as they went in, and in the same order.
+1. In a tidy card, my kennel's own fields come out exactly as they went in, and in the same order.
 2. No card passes with a date that doesn't exist, or has more or less detail than it claims.
 3. No card passes with a vaccination that must have happened after intake.
 4. A vague date isn't held against an animal if any day that it covers is on or before intake.
 5. A vague date is never turned into an exact day.
-6. No card goes missing: it comes out whole, or I'm told which lines got it rejected.
-7. A named input is never read while it's also the file that the cards are written to.
+6. No card goes missing: it comes out whole, or in a report has a line for every requirement, or I'm
+   told which lines got it rejected.
+7. A named input or a rules file is never read while it's also the file that the output goes to.
 8. No card passes in silence with an extension line that looks like a vaccination, by the rule in
    README.md.
 9. A warning never changes a card's verdict, or a byte of what comes out.
+10. An animal is reported as `covered` exactly when one of its doses protects it at intake for all
+    of that dose's possible days.
+11. A requirement never changes whether a card is valid.
 
 ## Other rules
 - Dates are in the Gregorian calendar, in the years 0001 to 9999. There's no year 0000.
@@ -23,3 +27,7 @@ None.
 - A card's warnings are written before the card.
 - In the rule for warnings, a space is any of Unicode's white space, in UTF-8. An invisible
   character, such as a zero-width space, isn't one, either beside the precision or before `x-`.
+- In a rules file, a space is the same as in that rule, and only LF ends a line. A comment needn't
+  be UTF-8. A byte-order mark is only dropped at the very start of the file.
+- A bad line in a rules file gets one message, about its first mistake.
+- A line that repeats an earlier line's VACCINE is bad even if that line has a mistake of its own.
