@@ -29,5 +29,5 @@ None.
   character, such as a zero-width space, isn't one, either beside the precision or before `x-`.
 - In a rules file, a space is the same as in that rule, and only LF ends a line. A comment needn't
   be UTF-8. A byte-order mark is only dropped at the very start of the file.
-- A bad line in a rules file gets one message, about its first mistake.
+- A bad line in a rules file gets one message, even if it has several mistakes.
 - A line that repeats an earlier line's VACCINE is bad even if that line has a mistake of its own.

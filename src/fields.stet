@@ -135,6 +135,13 @@ pub fn read_intake(line: [u8]) -> Date {
   day
 }
 
+// Reads a vaccine's name from one of a line's parts, which commas divide.
+pub fn read_vaccine(part: Str) -> Text {
+  vaccine = tidy_name(part)
+  if appearance.is_blank(vaccine) { fail FieldProblem.no_vaccine }
+  vaccine
+}
+
 // A vaccine's name can't have a comma. If it could, two vaccinations that ran together on one line
 // would be read as one, and the first date would go unchecked.
 pub fn read_vaccination(line: [u8]) -> Vaccination {
@@ -145,8 +152,7 @@ pub fn read_vaccination(line: [u8]) -> Vaccination {
 
   [name, date_part, precision_part] =
     value_of(line).split(',').list() else fail FieldProblem.not_three_parts
-  vaccine = tidy_name(name)
-  if appearance.is_blank(vaccine) { fail FieldProblem.no_vaccine }
+  vaccine = read_vaccine(name)
 
   word = unicode.trim(precision_part)
   precision = Precision.from_name(word.lower_ascii()) else fail FieldProblem.unknown_precision(word)

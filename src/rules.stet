@@ -1,0 +1,84 @@
+// The rules file, which lists the vaccines that an animal has to be covered by.
+
+import unicode
+import ./fields { FieldProblem, byte_order_mark }
+
+pub type Months = Int where 1 <= it <= 120
+pub type Wait = Int where 0 <= it <= 90  // in days
+
+pub data Requirement { vaccine: Text, months: Months, wait: Wait, other_names: List<Text> = [] }
+
+// With no requirement, a valid card would leave no trace in the report.
+pub type Requirements = List<Requirement> where not it.is_empty()
+
+pub type Mistake =
+  | not_utf8
+  | too_few_parts
+  | bad_name(FieldProblem)
+  | bad_months(Text)
+  | bad_wait(Text)
+  | repeated(first_line: Int)
+
+pub data BadLine { number: Int, mistake: Mistake }
+pub type Refusal = bad_lines(List<BadLine>) | no_requirement
+
+fn read_name(part: Str) -> Text {
+  fields.read_vaccine(part) catch e { fail Mistake.bad_name(e) }
+}
+
+fn read_months(part: Str) -> Months {
+  digits = unicode.trim(part)
+  number = digits.parse_digits(10) else fail Mistake.bad_months(digits)
+  Months.of(number) else fail Mistake.bad_months(digits)
+}
+
+fn read_wait(part: Str) -> Wait {
+  digits = unicode.trim(part)
+  number = digits.parse_digits(10) else fail Mistake.bad_wait(digits)
+  Wait.of(number) else fail Mistake.bad_wait(digits)
+}
+
+fn read_requirement(line: [u8]) -> Requirement {
+  text = line.utf8() else fail Mistake.not_utf8
+  parts = text.split(',').list()
+  if parts.size < 3 { fail Mistake.too_few_parts }
+
+  Requirement {
+    vaccine: read_name(parts[0]),
+    months: read_months(parts[1]),
+    wait: read_wait(parts[2]),
+    other_names: parts[3..].map(part => read_name(part)),
+  }
+}
+
+fn is_blank_or_comment(line: [u8]) -> Bool {
+  unicode.trim(line.utf8_lossy()).get(0) is none | some('#')
+}
+
+// Even a bad line has one, so that mending that line doesn't bring a repeat to light.
+fn vaccine_key(line: [u8]) -> Text { unicode.trim(line.cut(',').0.utf8_lossy()).lower_ascii() }
+
+// Reads a whole rules file. It fails with a Refusal.
+pub fn parse(file: [u8]) -> Requirements {
+  var requirements = List<Requirement>(), bad_lines = List<BadLine>()
+  var first_lines = Map<Text, Int>()
+  for index, line in (file.strip_prefix(byte_order_mark) else file).split('\n').list() {
+    if is_blank_or_comment(line) { continue }
+    number = index + 1
+    first_line = first_lines.get_or_insert(vaccine_key(line), number)
+    requirement = read_requirement(line) catch mistake {
+      bad_lines.push(BadLine { number, mistake })
+      continue
+    }
+
+    if first_line == number {
+      requirements.push(requirement)
+    } else {
+      bad_lines.push(BadLine { number, mistake: :repeated(first_line) })
+    }
+  }
+
+  if not bad_lines.is_empty() { fail Refusal.bad_lines(bad_lines) }
+  if requirements.is_empty() { fail Refusal.no_requirement }
+  requirements
+}
