@@ -29,10 +29,18 @@ pub spec fn is_on_or_before(a: Date, b: Date) -> Bool {
   a.year * 10_000 + a.month * 100 + a.day <= b.year * 10_000 + b.month * 100 + b.day
 }
 
-fn StatedDate.first_day(self) -> Date {
+pub fn StatedDate.first_day(self) -> Date {
   match self {
     :year(year) => Date { year, month: 1, day: 1 }
     :month(month) => month.first_day()
+    :day(exact) => exact
+  }
+}
+
+pub fn StatedDate.last_day(self) -> Date {
+  match self {
+    :year(year) => Date { year, month: 12, day: 31 }
+    :month(month) => month.last_day()
     :day(exact) => exact
   }
 }
