@@ -1,4 +1,4 @@
-// cards [FILE...]
+// cards [--require RULES] [FILE...]
 
 import cli
 import io
@@ -6,6 +6,8 @@ import printf
 import ./cards
 import ./fields
 import ./messages
+import ./report
+import ./rules { Requirements }
 import ./splitter { Splitter }
 import ./tidy
 
@@ -20,11 +22,22 @@ import ./tidy
 // vaccination: distemper, 2025-06, month
 // vaccination: parvovirus, 2024, year
 // end
+//
+// With --require, a report takes the place of the tidy cards. For each card and requirement it has
+// the animal, the intake date, the vaccine, a verdict and the date of the dose that decided it.
+// The verdict is covered, unsure, too recent, expired or missing.
+//
+// Each line of RULES has a vaccine, the months that a dose lasts, the days before it takes effect,
+// and then any other names that count for it.
+//
+// rabies, 36, 21
+// distemper, 12, 7, DHPP, DAPP
 data Options {
+  rules: cli.File?,             // report whether each animal is covered by these vaccines
   files: List<cli.FileOrDash>,  // a file of one or more cards
 }
 
-Options is cli.Cli { files as "FILE" }
+Options is cli.Cli { rules as "--require RULES", files as "FILE" }
 
 // An input that can't be read is skipped, but this ends the run.
 type OutputLost { cause: io.Error }
@@ -36,8 +49,10 @@ const output_path: Path = "/dev/stdout"
 table Outcome | exit_code: u8 {
   valid       | 0
   rejected    | 1
+  uncovered   | 1
   unreadable  | 2
   misused     | 2
+  bad_rules   | 2
   unexplained | output_lost_exit_code
 }
 
@@ -63,6 +78,8 @@ spec fn outcome_of_cards() -> Outcome {
     :unexplained
   } else if handle_card returned :rejected {
     :rejected
+  } else if handle_card returned :uncovered {
+    :uncovered
   } else {
     :valid
   }
@@ -91,9 +108,10 @@ fn warn(source: Str, lines: [cards.Line]) -> Outcome {
   outcome
 }
 
-fn handle_card(source: Str, lines: [cards.Line]) -> Outcome {
+// A valid card is reported on if anything is required, and otherwise written in its tidy form.
+fn handle_card(source: Str, lines: [cards.Line], required: Requirements?) -> Outcome {
   claim if succeeds {
-    result is not :unreadable | :misused and io.write_stdout never failed
+    result is not :unreadable | :misused | :bad_rules and io.write_stdout never failed
   }
 
   claim if succeeds { has_lost_a_message() == (result is :unexplained) }
@@ -104,7 +122,7 @@ fn handle_card(source: Str, lines: [cards.Line]) -> Outcome {
   }
 
   // Unless output is lost, a card is either written out or explained, and never both.
-  claim if succeeds and cards.check(lines) returns valid {
+  claim if succeeds and required is none and cards.check(lines) returns valid {
     result == if has_lost_a_message() { :unexplained } else { :valid }
       and io.printed() == tidy.form_of(valid)
       and Stderr.write.calls.map(call => call.args.bytes) == warnings_for(source, lines)
@@ -122,13 +140,25 @@ fn handle_card(source: Str, lines: [cards.Line]) -> Outcome {
     return complain(:rejected, messages.explain(source, rejection))
   }
 
-  outcome = warn(source, lines)
-  print(tidy.write(card))
+  var outcome = warn(source, lines)
+  if required is some(requirements) {
+    written = report.write(card, requirements)
+    print(written.lines)
+    if not written.is_all_covered { outcome.worsen(:uncovered) }
+  } else {
+    print(tidy.write(card))
+  }
+
   outcome
 }
 
 // This edits the outcome, so that it isn't forgotten if a later read fails.
-fn handle_cards(source: Str, take input: io.Reader, edit outcome: Outcome) {
+fn handle_cards(
+  source: Str,
+  take input: io.Reader,
+  required: Requirements?,
+  edit outcome: Outcome,
+) {
   // Each line that's read goes to the one splitter, and each card that it returns is handled.
   claim Splitter.new.calls.size == 1
   claim after io.Reader.read_until returned some(line) { Splitter.add(bytes: line) called }
@@ -149,14 +179,21 @@ fn handle_cards(source: Str, take input: io.Reader, edit outcome: Outcome) {
   while input.read_until('\n') is some(line) {
     invariant outcome.exit_code == max((old outcome).exit_code, outcome_of_cards().exit_code)
 
-    if splitter.add(line) is some(lines) { outcome.worsen(handle_card(source, lines)) }
+    if splitter.add(line) is some(lines) { outcome.worsen(handle_card(source, lines, required)) }
   }
 
-  if splitter.finish() is some(lines) { outcome.worsen(handle_card(source, lines)) }
+  if splitter.finish() is some(lines) { outcome.worsen(handle_card(source, lines, required)) }
 }
 
-// A file is only read once it's known not to be the ordinary file that the cards are written to.
-claim never uses files except [io.open, io.stat, io.File.stat, io.File.reader, io.Reader.read_until]
+// A file is only read once it's known not to be the ordinary file that the output goes to.
+claim never uses files except [
+  io.open,
+  io.stat,
+  io.File.stat,
+  io.File.reader,
+  io.Reader.read_until,
+  io.Reader.read_all,
+]
 
 claim before io.File.reader(file, _, _) {
   last io.File.stat(checked) returned input
@@ -177,27 +214,37 @@ fn is_output(file: io.File) -> Bool {
 }
 
 // Reads standard input if there's no path.
-fn read_input(source: Str, path: Path?, edit outcome: Outcome) {
-  named = path else return handle_cards(source, io.stdin(), edit outcome)
+fn read_input(source: Str, path: Path?, required: Requirements?, edit outcome: Outcome) {
+  named = path else return handle_cards(source, io.stdin(), required, edit outcome)
   file = io.open(named)
   if is_output(file) {
-    outcome.worsen(complain(:unreadable, "{source}: can't be read: it's also the output"))
+    outcome.worsen(complain(:unreadable, messages.also_the_output(source)))
   } else {
-    handle_cards(source, file.reader(), edit outcome)
+    handle_cards(source, file.reader(), required, edit outcome)
   }
 }
 
-fn handle_input(path: Path?) -> Outcome {
+fn shown_name(path: Path) -> Text { printf.replace_control_chars(path.display()) }
+
+fn handle_input(path: Path?, required: Requirements?) -> Outcome {
   claim if succeeds and has_lost_a_message() { result is :unexplained }
   claim if succeeds { io.write_stdout never failed }
 
-  source = if path is some(file) { printf.replace_control_chars(file.display()) } else { "(stdin)" }
+  source = if path is some(file) { shown_name(file) } else { "(stdin)" }
   var outcome = Outcome.valid
-  read_input(source, path, edit outcome) catch io.Error(e) {
-    outcome.worsen(complain(:unreadable, "{source}: can't be read: {e.reason}"))
+  read_input(source, path, required, edit outcome) catch io.Error(e) {
+    outcome.worsen(complain(:unreadable, messages.unreadable(source, e)))
   }
 
   outcome
+}
+
+type AlsoTheOutput {}
+
+fn read_rules(path: Path) -> Requirements {
+  file = io.open(path)
+  if is_output(file) { fail AlsoTheOutput {} }
+  rules.parse(file.reader().read_all())
 }
 
 // Prints the help or what's wrong with the command line. cli.report wouldn't say if that was lost.
@@ -212,11 +259,26 @@ fn run() -> Outcome {
   claim if succeeds and has_lost_a_message() { result is :unexplained }
   claim if succeeds { io.write_stdout never failed }
 
-  options = cli.read<Options>("cards", prints_help: false) catch stop { return show_usage(stop) }
-  if options.files.is_empty() { return handle_input(none) }
+  options = cli.read<Options>("cards", reject_repeats: true, prints_help: false) catch stop {
+    return show_usage(stop)
+  }
+
+  var required: Requirements? = none
+  if options.rules is some(file) {
+    source = shown_name(file.path())
+    required = read_rules(file.path()) catch e {
+      return match e {
+        io.Error(cause) => complain(:unreadable, messages.unreadable(source, cause))
+        AlsoTheOutput(_) => complain(:unreadable, messages.also_the_output(source))
+        rules.Refusal(why) => complain(:bad_rules, messages.explain_refusal(source, why))
+      }
+    }
+  }
+
+  if options.files.is_empty() { return handle_input(none, required) }
 
   var outcome = Outcome.valid
-  for file in options.files { outcome.worsen(handle_input(file.path())) }
+  for file in options.files { outcome.worsen(handle_input(file.path(), required)) }
   outcome
 }
 

@@ -1,9 +1,11 @@
-// The wording of rejections and warnings.
+// The wording of rejections, warnings and what's wrong with a file.
 
+import io
 import printf
 import ./cards { Problem, Rejection }
 import ./dates { DateProblem, Precision }
 import ./fields { FieldProblem }
+import ./rules { Mistake, Refusal }
 
 // Cards come from other kennels, so what they say mustn't reach a terminal unfiltered.
 fn quoted(text: Str) -> Text { "\"{printf.replace_control_chars(text)}\"" }
@@ -63,4 +65,30 @@ pub fn explain(source: Str, rejection: Rejection) -> Text {
 
 pub fn warning(source: Str, line: Int) -> Text {
   "{source}:{line}: warning: this looks like a vaccination, but was copied without being checked"
+}
+
+pub fn unreadable(source: Str, cause: io.Error) -> Text {
+  "{source}: can't be read: {cause.reason}"
+}
+
+pub fn also_the_output(source: Str) -> Text { "{source}: can't be read: it's also the output" }
+
+fn describe_mistake(mistake: Mistake) -> Text {
+  match mistake {
+    :not_utf8 => "this line isn't UTF-8 text"
+    :too_few_parts => "expected \"VACCINE, MONTHS, WAIT\", and then any other names"
+    :bad_name(why) => describe_field(why)
+    :bad_months(written) => "MONTHS is {quoted(written)}, but must be 1 to 120, in digits alone"
+    :bad_wait(written) => "WAIT is {quoted(written)}, but must be 0 to 90, in digits alone"
+    :repeated(first_line) => "this vaccine is already required, on line {first_line}"
+  }
+}
+
+// Says why a rules file can't be used, with no final line break.
+pub fn explain_refusal(source: Str, refusal: Refusal) -> Text {
+  match refusal {
+    :bad_lines(lines) =>
+      lines.map(line => "{source}:{line.number}: {describe_mistake(line.mistake)}").join("\n")
+    :no_requirement => "{source}: there's no requirement in it"
+  }
 }
