@@ -56,3 +56,22 @@ expect_run 0 '' Rex
 trial='a device that is also the output'
 "$PROGRAM" /dev/null > /dev/null 2> err || code=$?
 expect_run 0 '' Rex
+
+for name in out hard soft /dev/stdout; do
+  trial="rules that are also the output, as $name"
+  echo 'rabies, 36, 21' > out
+  code=0
+  "$PROGRAM" --require "$name" rex >> out 2> err || code=$?
+  [ "$code" = 2 ] || { echo "$trial: exit $code, not 2"; exit 1; }
+  echo "$name: can't be read: it's also the output" | cmp - err
+  echo 'rabies, 36, 21' | cmp - out
+done
+
+trial='an input that is also the report'
+echo 'rabies, 36, 21' > rules
+card Old > out
+code=0
+"$PROGRAM" --require rules out rex >> out 2> err || code=$?
+[ "$code" = 2 ] || { echo "$trial: exit $code, not 2"; exit 1; }
+echo "out: can't be read: it's also the output" | cmp - err
+{ card Old; printf 'Rex\t2026-03-14\trabies\tmissing\t-\n'; } | cmp - out

@@ -92,3 +92,37 @@ sed 's/^vaccination/vacination/' late > misspelled
 expect_exit 0 misspelled
 expect_count 200000 ': warning: ' err
 cmp misspelled out
+
+# The large card is reported on, and the rules may come from a pipe.
+printf 'V199999, 1, 0\nrabies, 1, 7, v7\n' | expect_exit 1 --require /dev/stdin large
+printf 'K-1\t2026-03-14\t%s\t%s\t2026-03\n' V199999 covered rabies unsure | cmp - out
+
+# A rules file has 200,000 requirements, and then each of them again.
+awk 'BEGIN { for (i = 0; i < 200000; i++) print "v" i ", 12, 0, all" }' > rules
+{ start_card; printf 'vaccination: ALL, 2026, year\nend\n'; } > covered
+expect_exit 0 --require rules covered
+expect_count 200000 'covered' out
+cat rules rules > twice
+expect_exit 2 --require twice covered
+expect_count 200000 '^twice:[0-9]*: .*already required' err
+[ ! -s out ]
+
+# A folder isn't a rules file.
+expect_exit 2 --require . covered
+expect_count 1 "^\.: can't be read" err
+
+# A lost message about the rules is lost output, and so is a lost report.
+for name in twice nowhere /dev/null out; do
+  code=0
+  "$PROGRAM" --require $name covered > out 2> /dev/full || code=$?
+  [ "$code" = 3 ] || { echo "rules in $name, with the message lost: exit $code, not 3"; exit 1; }
+done
+code=0
+"$PROGRAM" --require rules odd > /dev/full 2> err || code=$?
+[ "$code" = 3 ] || { echo "a lost report: exit $code, not 3"; exit 1; }
+
+# A lost warning outranks a verdict, and the report still comes out.
+code=0
+"$PROGRAM" --require rules doubtful > out 2> /dev/full || code=$?
+[ "$code" = 3 ] || { echo "a report's lost warning: exit $code, not 3"; exit 1; }
+expect_count 400000 'missing' out
