@@ -30,6 +30,11 @@ pub spec fn is_on_or_before(a: Date, b: Date) -> Bool {
 }
 
 pub fn StatedDate.first_day(self) -> Date {
+  claim covers(self, result)
+  claim every day: Date {
+    if covers(self, day) { is_on_or_before(result, day) }
+  }
+
   match self {
     :year(year) => Date { year, month: 1, day: 1 }
     :month(month) => month.first_day()

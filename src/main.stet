@@ -128,6 +128,21 @@ fn handle_card(source: Str, lines: [cards.Line], required: Requirements?) -> Out
       and Stderr.write.calls.map(call => call.args.bytes) == warnings_for(source, lines)
   }
 
+  // Whatever is required, the same cards are valid and get the same warnings.
+  claim if succeeds and required is some(requirements) and cards.check(lines) returns valid {
+    is_all_covered = every each in requirements { report.is_covered(valid, each) }
+    result
+        == if has_lost_a_message() {
+          :unexplained
+        } else if is_all_covered {
+          :valid
+        } else {
+          :uncovered
+        }
+      and io.printed() == report.form_of(valid, requirements)
+      and Stderr.write.calls.map(call => call.args.bytes) == warnings_for(source, lines)
+  }
+
   claim if cards.check(lines) fails why {
     succeeds
       and result == if has_lost_a_message() { :unexplained } else { :rejected }
