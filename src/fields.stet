@@ -76,7 +76,7 @@ pub type FieldProblem =
 spec fn written_value(line: [u8]) -> Str? { (try line.cut(':').1).utf8() }
 
 // It's safe to show, and there's something to see.
-spec fn is_name(text: Str) -> Bool {
+pub spec fn is_name(text: Str) -> Bool {
   every c in text.chars { not c.is_unsafe_to_print() }
     and any c in text.chars { not c.is_space() and not unicode.is_default_ignorable(c) }
 }
@@ -89,7 +89,7 @@ pub spec fn states_intake(line: [u8], day: Date) -> Bool {
   written_value(line) is some(value) and dates.states(unicode.trim(value), :day(day))
 }
 
-spec fn trimmed(part: [u8]) -> Str { unicode.trim(part.utf8() else "") }
+pub spec fn trimmed(part: [u8]) -> Str { unicode.trim(part.utf8() else "") }
 
 pub spec fn states_vaccination(line: [u8], vaccination: Vaccination) -> Bool {
   value = written_value(line) else return false

@@ -297,6 +297,14 @@ fn run() -> Outcome {
   outcome
 }
 
+// If the option is given, no card is handled until its rules are read, and then it's by those.
+claim before handle_card(_, _, required) {
+  last cli.read<Options>(_, _, _, _, _) returned options and match options.rules {
+    some(_) => last rules.parse returned requirements and required == requirements
+    none => required is none
+  }
+}
+
 // Nothing is printed in a way that main's claims don't cover.
 claim never uses Stdout except [io.write_stdout, cli.read]
 claim before cli.read<Options>(_, _, _, _, prints_help) { not prints_help }

@@ -22,6 +22,23 @@ pub type Mistake =
 pub data BadLine { number: Int, mistake: Mistake }
 pub type Refusal = bad_lines(List<BadLine>) | no_requirement
 
+spec fn states(line: [u8], requirement: Requirement) -> Bool {
+  text = line.utf8() else return false
+  parts = text.parts(',')
+  parts.size == 3 + requirement.other_names.size
+    and fields.trimmed(parts[0]) == requirement.vaccine
+    and fields.trimmed(parts[1]).parse_digits(10) == requirement.months
+    and fields.trimmed(parts[2]).parse_digits(10) == requirement.wait
+    and every at, name in requirement.other_names { fields.trimmed(parts[3 + at]) == name }
+    and every name in [requirement.vaccine] + requirement.other_names { fields.is_name(name) }
+}
+
+// The list is what the file's lines say, in order, with none left out.
+spec fn lists_all(requirements: [Requirement], lines: [[u8]]) -> Bool {
+  stated = lines.filter(line => not is_blank_or_comment(line))
+  requirements.size == stated.size and every at, line in stated { states(line, requirements[at]) }
+}
+
 fn read_name(part: Str) -> Text {
   fields.read_vaccine(part) catch e { fail Mistake.bad_name(e) }
 }
@@ -39,6 +56,8 @@ fn read_wait(part: Str) -> Wait {
 }
 
 fn read_requirement(line: [u8]) -> Requirement {
+  claim if succeeds { states(line, result) }
+
   text = line.utf8() else fail Mistake.not_utf8
   parts = text.split(',').list()
   if parts.size < 3 { fail Mistake.too_few_parts }
@@ -60,9 +79,16 @@ fn vaccine_key(line: [u8]) -> Text { unicode.trim(line.cut(',').0.utf8_lossy()).
 
 // Reads a whole rules file. It fails with a Refusal.
 pub fn parse(file: [u8]) -> Requirements {
+  claim if succeeds {
+    lists_all(result, (file.strip_prefix(byte_order_mark) else file).parts('\n'))
+  }
+
   var requirements = List<Requirement>(), bad_lines = List<BadLine>()
   var first_lines = Map<Text, Int>()
-  for index, line in (file.strip_prefix(byte_order_mark) else file).split('\n').list() {
+  lines = (file.strip_prefix(byte_order_mark) else file).split('\n').list()
+  for index, line in lines {
+    invariant if bad_lines.is_empty() { lists_all(requirements, lines[..index]) }
+
     if is_blank_or_comment(line) { continue }
     number = index + 1
     first_line = first_lines.get_or_insert(vaccine_key(line), number)
