@@ -131,14 +131,8 @@ fn handle_card(source: Str, lines: [cards.Line], required: Requirements?) -> Out
   // Whatever is required, the same cards are valid and get the same warnings.
   claim if succeeds and required is some(requirements) and cards.check(lines) returns valid {
     is_all_covered = every each in requirements { report.is_covered(valid, each) }
-    result
-        == if has_lost_a_message() {
-          :unexplained
-        } else if is_all_covered {
-          :valid
-        } else {
-          :uncovered
-        }
+    of_report: Outcome = if is_all_covered { :valid } else { :uncovered }
+    result == if has_lost_a_message() { :unexplained } else { of_report }
       and io.printed() == report.form_of(valid, requirements)
       and Stderr.write.calls.map(call => call.args.bytes) == warnings_for(source, lines)
   }
@@ -243,6 +237,7 @@ fn shown_name(path: Path) -> Text { printf.replace_control_chars(path.display())
 
 fn handle_input(path: Path?, required: Requirements?) -> Outcome {
   claim if succeeds and has_lost_a_message() { result is :unexplained }
+  claim if succeeds and handle_card returned :uncovered { result is not :valid }
   claim if succeeds { io.write_stdout never failed }
 
   source = if path is some(file) { shown_name(file) } else { "(stdin)" }
@@ -272,6 +267,7 @@ fn show_usage(stop: cli.Error) -> Outcome {
 
 fn run() -> Outcome {
   claim if succeeds and has_lost_a_message() { result is :unexplained }
+  claim if succeeds and handle_card returned :uncovered { result is not :valid }
   claim if succeeds { io.write_stdout never failed }
 
   options = cli.read<Options>("cards", reject_repeats: true, prints_help: false) catch stop {
@@ -315,6 +311,9 @@ fn main() -> u8 {
   claim if has_lost_a_message() { result == 3 }
   claim if io.write_stdout failed { result == 3 }
   claim if io.report called { result == 3 }  // It doesn't say whether its own line was lost.
+
+  // Nor does it end with 0 if an animal in the report isn't covered.
+  claim if handle_card returned :uncovered { result != 0 }
 
   outcome = run() catch lost {
     return io.report(output_lost_exit_code, "cards: the output is incomplete: {lost.cause.reason}")
