@@ -278,3 +278,15 @@ test "the help describes the option, which takes just one file" with scenarios {
       and ending.stderr.ends_with("(see --help)\n")
   })
 }
+
+test "no name can add a column or a line to the report" with scenarios {
+  with_rules("rabies, 36, 21", () => {
+    name = "K-1{each("\t", "\r", "\u{b}", "\u{85}", "\u{2028}")}covered"
+    ending = run_command("--require rules.txt", input: rex.replace("K-1 Rex", name))
+    expect (ending.exit_code, ending.stdout) == (1, "")
+
+    scenarios.write_file("odd", "{name}, 36, 21")
+    expect run_command("--require odd", input: rex)
+      == CommandResult { exit_code: 2, stderr: "odd:1: the name has a control character in it\n" }
+  })
+}
