@@ -1,7 +1,9 @@
 # Notes
 
 ## Open questions about the spec
-None.
+- Should a comment in a rules file be a bad line if it has a stray line break, such as a lone CR?
+  An editor may show what follows as a requirement. Today it's ignored with the rest of the comment,
+  since the line begins with `#`.
 
 ## Rules that must always hold
 1. In a tidy card, my kennel's own fields come out exactly as they went in, and in the same order.
