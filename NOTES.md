@@ -1,9 +1,13 @@
 # Notes
 
 ## Open questions about the spec
-- Should a comment in a rules file be a bad line if it has a stray line break, such as a lone CR?
-  An editor may show what follows as a requirement. Today it's ignored with the rest of the comment,
-  since the line begins with `#`.
+- What should `--until` show for a dose that's known only to the year, and may run out in either of
+  two years? A dose of `2024` that lasts 18 months runs out between 2025-07 and 2026-06. Today the
+  column is `-`, even on a `covered` line, since no one date is sure to be true. A range, or the
+  earliest month, would help to book a booster, but isn't like the report's other dates.
+- Should a requirement's line be bad too if it has a stray line break beside a comma? Today that's
+  a space, so `rabies, 36, 21,` then a lone CR and `lepto, 12, 0` is one requirement with three
+  other names, though an editor may show two requirements.
 
 ## Rules that must always hold
 1. In a tidy card, my kennel's own fields come out exactly as they went in, and in the same order.
@@ -20,6 +24,9 @@
 10. An animal is reported as `covered` exactly when one of its doses protects it at intake for all
     of that dose's possible days.
 11. A requirement never changes whether a card is valid.
+12. On a report, `--until` never changes the first five columns, which lines there are, or the exit
+    code that the cards earn.
+13. A comment never hides a requirement behind a stray line break.
 
 ## Other rules
 - Dates are in the Gregorian calendar, in the years 0001 to 9999. There's no year 0000.
@@ -33,3 +40,7 @@
   be UTF-8. A byte-order mark is only dropped at the very start of the file.
 - A bad line in a rules file gets one message, even if it has several mistakes.
 - A line that repeats an earlier line's VACCINE is bad even if that line has a mistake of its own.
+- After a comment's stray line break, even another `#`, an invisible character or a byte that isn't
+  UTF-8 makes the line bad. What follows the break isn't read, so a later line can't repeat it.
+- By rule 5, `--until` gives a date at the precision of the dose's own, even if the dose has just
+  one possible day.
