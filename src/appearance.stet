@@ -16,7 +16,7 @@ fn stray_byte(byte: u8) -> Char {
 }
 
 // Editors and other programs may start a new line at any of these.
-fn is_line_break(c: Char) -> Bool { c is '\n'..='\r' | '\u{85}' | '\u{2028}' | '\u{2029}' }
+pub fn is_line_break(c: Char) -> Bool { c is '\n'..='\r' | '\u{85}' | '\u{2028}' | '\u{2029}' }
 
 // Returns each line that has something to see on it, without its invisible characters.
 pub fn visible_lines(bytes: [u8]) -> List<Text> {

@@ -81,6 +81,7 @@ fn describe_mistake(mistake: Mistake) -> Text {
     :bad_months(written) => "MONTHS is {quoted(written)}, but must be 1 to 120, in digits alone"
     :bad_wait(written) => "WAIT is {quoted(written)}, but must be 0 to 90, in digits alone"
     :repeated(first_line) => "this vaccine is already required, on line {first_line}"
+    :broken_comment => "a stray line break in this comment may hide a requirement, so retype it"
   }
 }
 

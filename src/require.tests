@@ -198,6 +198,31 @@ test "cards are rejected and warned about as usual, and an extension is never a 
   })
 }
 
+const twice_vaccinated = """
+  animal: K-1 Rex
+  intake: 2026-03-14
+  vaccination: Rabies, 2023-03-14, day
+  vaccination: dhpp, 2025-11-02, day
+  end\n
+  """
+
+test "a comment can't hide a requirement, but may end in CR LF" with scenarios {
+  expect_report(
+    "rabies, 36, 21\n# added in March\rparvovirus, 12, 7\n",
+    twice_vaccinated,
+    CommandResult {
+      exit_code: 2,
+      stderr: "rules.txt:2: a stray line break in this comment may hide a requirement, so retype it\n",
+    },
+  )
+
+  expect_report(
+    "# ours\r\nrabies, 36, 21\r\n# added in March\r \r\n",
+    twice_vaccinated,
+    CommandResult { stdout: "K-1 Rex\t2026-03-14\trabies\tcovered\t2023-03-14\n" },
+  )
+}
+
 const rex = "animal: K-1 Rex\nintake: 2026-03-14\nvaccination: rabies, 2025, year\nend\n"
 
 test "every bad line of the rules is reported, and no card is read" with scenarios {

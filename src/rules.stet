@@ -1,6 +1,7 @@
 // The rules file, which lists the vaccines that an animal has to be covered by.
 
 import unicode
+import ./appearance
 import ./fields { FieldProblem, byte_order_mark }
 
 pub type Months = Int where 1 <= it <= 120
@@ -18,6 +19,7 @@ pub type Mistake =
   | bad_months(Text)
   | bad_wait(Text)
   | repeated(first_line: Int)
+  | broken_comment
 
 pub data BadLine { number: Int, mistake: Mistake }
 pub type Refusal = bad_lines(List<BadLine>) | no_requirement
@@ -74,6 +76,12 @@ fn is_blank_or_comment(line: [u8]) -> Bool {
   unicode.trim(line.utf8_lossy()).get(0) is none | some('#')
 }
 
+// An editor may show the rest of such a comment as a line of its own. Line breaks are white space,
+// so trimming drops those that come before the # or have only spaces after them.
+fn has_inner_break(line: [u8]) -> Bool {
+  unicode.trim(line.utf8_lossy()).chars.any(c => appearance.is_line_break(c))
+}
+
 // Even a bad line has one, so that mending that line doesn't bring a repeat to light.
 fn vaccine_key(line: [u8]) -> Text { unicode.trim(line.cut(',').0.utf8_lossy()).lower_ascii() }
 
@@ -89,8 +97,12 @@ pub fn parse(file: [u8]) -> Requirements {
   for index, line in lines {
     invariant if bad_lines.is_empty() { lists_all(requirements, lines[..index]) }
 
-    if is_blank_or_comment(line) { continue }
     number = index + 1
+    if is_blank_or_comment(line) {
+      if has_inner_break(line) { bad_lines.push(BadLine { number, mistake: :broken_comment }) }
+      continue
+    }
+
     first_line = first_lines.get_or_insert(vaccine_key(line), number)
     requirement = read_requirement(line) catch mistake {
       bad_lines.push(BadLine { number, mistake })

@@ -1,3 +1,5 @@
+import ./screen
+
 const rabies = Requirement { vaccine: "rabies", months: 36, wait: 21 }
 
 fn bad_lines_of(file: [u8]) -> List<(Int, Mistake)> {
@@ -21,6 +23,39 @@ test "spaces, CR LF, a leading byte-order mark, blank lines and comments are ign
     )
   ) == [rabies]
   expect parse(concat(["# caf", [u8(0xe9)], "\nrabies, 36, 21"])) == [rabies]
+}
+
+test "a comment is bad if anything but spaces follows a stray line break" {
+  line_break = each(screen.line_breaks)
+  start = each<List<u8>>([], copy " new\r ".bytes, [0xe9], [0xe2, 0x80], [0xf0])
+  for rest in ["lepto, 12, 0", " \tx \r", "# more", "\u{200b}", "\u{feff}", "\u{0}"] {
+    expect bad_lines_of(concat(["rabies, 36, 21\n #", start, line_break, rest]))
+      == [(2, :broken_comment)]
+  }
+
+  expect bad_lines_of(concat(["\u{feff}#", start, line_break, screen.latin1_no_break_space]))
+    == [(1, :broken_comment)]
+}
+
+test "a comment may have line breaks before its #, and among the spaces at its end" {
+  line_break = each(screen.line_breaks)
+  end = each("", "\r", " \t\u{3000}\u{2028} \r")
+  comment = concat([line_break, " # caf", [u8(0xe9)], line_break, end])
+  expect parse(concat([comment, "\n ", line_break, " \nrabies, 36, 21"])) == [rabies]
+}
+
+test "a comment has the same line breaks as a card" {
+  singles = List.filled_by(256, code => concat([[u8(code)]]))
+  characters = List.filled_by(0x2100, code => "{Char.of(u32(code)) else ' '}".into_bytes())
+  for middle in (singles + characters).filter(bytes => bytes != "\n") {
+    is_hiding = fields.kind_of(concat(["note: a", middle, "animal: Bo"])) is :disguised
+    expect bad_lines_of(concat(["# a", middle, "b, 1, 1\nc, 1, 1"])).is_empty() == not is_hiding
+  }
+}
+
+test "a bad comment is one bad line among the others, and requires nothing" {
+  expect bad_lines_of("#\ra, 1, 1\rb, 1, 1\nc, 0, 1\n#\ra, 1, 1\na, 1, 1")
+    == [(1, :broken_comment), (2, :bad_months("0")), (3, :broken_comment)]
 }
 
 test "a file needs a requirement" {
