@@ -1,0 +1,36 @@
+// When a dose runs out.
+
+import time { Date, YearMonth }
+import ./dates { Precision, StatedDate }
+import ./rules { Months }
+
+// A StatedDate stops at the year 9999, so for a later one, `date` has the year's last four digits.
+// That year has the same days, since the calendar repeats every 400 years.
+pub data Expiry { is_past_9999: Bool, date: StatedDate }
+
+fn of_day(given: Date, months: Months, precision: Precision) -> Expiry {
+  count = given.year * 12 + given.month - 1 + months
+  year = count / 12
+  month = YearMonth { year: year % 10_000, month: count % 12 + 1 }
+  date: StatedDate = match precision {
+    :year => :year(month.year)
+    :month => :month(month)
+    :day => :day(month.first_day().with_day(given.day))
+  }
+
+  Expiry { is_past_9999: year > 9999, date }
+}
+
+// The result is as vague as the dose's date. It's none if the dose may run out in either of two
+// years. A later dose lasts at least as long, so the first and last possible days decide.
+pub fn of_dose(dose: StatedDate, months: Months, intake: Date) -> Expiry? {
+  require dose.may_be_on_or_before(intake)
+
+  earliest = of_day(dose.first_day(), months, dose.precision())
+  latest = of_day(min(dose.last_day(), intake), months, dose.precision())
+  if earliest == latest { earliest } else { none }
+}
+
+pub fn Expiry.spelling(self) -> List<u8> {
+  concat([if @is_past_9999 { "1" } else { "" }, @date.spelling()])
+}
