@@ -31,6 +31,12 @@ pub fn of_dose(dose: StatedDate, months: Months, intake: Date) -> Expiry? {
   if earliest == latest { earliest } else { none }
 }
 
+pub spec fn written_form(end: Expiry) -> [u8] {
+  if end.is_past_9999 { ['1'] + dates.written_form(end.date) } else { dates.written_form(end.date) }
+}
+
 pub fn Expiry.spelling(self) -> List<u8> {
+  claim result == written_form(self)
+
   concat([if @is_past_9999 { "1" } else { "" }, @date.spelling()])
 }

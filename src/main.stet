@@ -1,4 +1,4 @@
-// cards [--require RULES] [FILE...]
+// cards [--require RULES [--until]] [FILE...]
 
 import cli
 import io
@@ -27,6 +27,10 @@ import ./tidy
 // the animal, the intake date, the vaccine, a verdict and the date of the dose that decided it.
 // The verdict is covered, unsure, too recent, expired or missing.
 //
+// --until adds a sixth column, with the last day of that dose's cover, whatever the verdict.
+// If the dose's date is just a month or a year, so is this one. It's - if there's no dose, or if
+// the dose may run out in either of two years.
+//
 // Each line of RULES has a vaccine, the months that a dose lasts, the days before it takes effect,
 // and then any other names that count for it.
 //
@@ -34,10 +38,22 @@ import ./tidy
 // distemper, 12, 7, DHPP, DAPP
 data Options {
   rules: cli.File?,             // report whether each animal is covered by these vaccines
+  until: List<Bool>,            // with --require, also show when each deciding dose runs out
   files: List<cli.FileOrDash>,  // a file of one or more cards
 }
 
 Options is cli.Cli { rules as "--require RULES", files as "FILE" }
+
+// --until is a List so that its uses can be counted, since reject_repeats lets a flag be repeated.
+fn read_options() -> Options {
+  options = cli.read<Options>("cards", reject_repeats: true, prints_help: false)
+  if options.until.size > 1 { fail cli.invalid("cards", "--until was given twice") }
+  if options.until.size == 1 and options.rules is none {
+    fail cli.invalid("cards", "--until needs --require")
+  }
+
+  options
+}
 
 // An input that can't be read is skipped, but this ends the run.
 type OutputLost { cause: io.Error }
@@ -109,7 +125,7 @@ fn warn(source: Str, lines: [cards.Line]) -> Outcome {
 }
 
 // A valid card is reported on if anything is required, and otherwise written in its tidy form.
-fn handle_card(source: Str, lines: [cards.Line], required: Requirements?) -> Outcome {
+fn handle_card(source: Str, lines: [cards.Line], required: report.Request?) -> Outcome {
   claim if succeeds {
     result is not :unreadable | :misused | :bad_rules and io.write_stdout never failed
   }
@@ -129,11 +145,11 @@ fn handle_card(source: Str, lines: [cards.Line], required: Requirements?) -> Out
   }
 
   // Whatever is required, the same cards are valid and get the same warnings.
-  claim if succeeds and required is some(requirements) and cards.check(lines) returns valid {
-    is_all_covered = every each in requirements { report.is_covered(valid, each) }
+  claim if succeeds and required is some(request) and cards.check(lines) returns valid {
+    is_all_covered = every each in request.requirements { report.is_covered(valid, each) }
     of_report: Outcome = if is_all_covered { :valid } else { :uncovered }
     result == if has_lost_a_message() { :unexplained } else { of_report }
-      and io.printed() == report.form_of(valid, requirements)
+      and io.printed() == report.form_of(valid, request)
       and Stderr.write.calls.map(call => call.args.bytes) == warnings_for(source, lines)
   }
 
@@ -150,8 +166,8 @@ fn handle_card(source: Str, lines: [cards.Line], required: Requirements?) -> Out
   }
 
   var outcome = warn(source, lines)
-  if required is some(requirements) {
-    written = report.write(card, requirements)
+  if required is some(request) {
+    written = report.write(card, request)
     print(written.lines)
     if not written.is_all_covered { outcome.worsen(:uncovered) }
   } else {
@@ -165,7 +181,7 @@ fn handle_card(source: Str, lines: [cards.Line], required: Requirements?) -> Out
 fn handle_cards(
   source: Str,
   take input: io.Reader,
-  required: Requirements?,
+  required: report.Request?,
   edit outcome: Outcome,
 ) {
   // Each line that's read goes to the one splitter, and each card that it returns is handled.
@@ -223,7 +239,7 @@ fn is_output(file: io.File) -> Bool {
 }
 
 // Reads standard input if there's no path.
-fn read_input(source: Str, path: Path?, required: Requirements?, edit outcome: Outcome) {
+fn read_input(source: Str, path: Path?, required: report.Request?, edit outcome: Outcome) {
   named = path else return handle_cards(source, io.stdin(), required, edit outcome)
   file = io.open(named)
   if is_output(file) {
@@ -235,7 +251,7 @@ fn read_input(source: Str, path: Path?, required: Requirements?, edit outcome: O
 
 fn shown_name(path: Path) -> Text { printf.replace_control_chars(path.display()) }
 
-fn handle_input(path: Path?, required: Requirements?) -> Outcome {
+fn handle_input(path: Path?, required: report.Request?) -> Outcome {
   claim if succeeds and has_lost_a_message() { result is :unexplained }
   claim if succeeds and handle_card returned :uncovered { result is not :valid }
   claim if succeeds { io.write_stdout never failed }
@@ -261,7 +277,8 @@ fn read_rules(path: Path) -> Requirements {
 fn show_usage(stop: cli.Error) -> Outcome {
   if stop.reason is not :help { return complain(:misused, "cards: {stop} (see --help)") }
 
-  print(stop.help.map(line => "{line}\n").join(""))
+  // cli says this of every option that's a List, but it isn't true of --until.
+  print(stop.help.map(line => "{line}\n").join("").replace(" (can be repeated)", ""))
   :valid
 }
 
@@ -270,20 +287,20 @@ fn run() -> Outcome {
   claim if succeeds and handle_card returned :uncovered { result is not :valid }
   claim if succeeds { io.write_stdout never failed }
 
-  options = cli.read<Options>("cards", reject_repeats: true, prints_help: false) catch stop {
-    return show_usage(stop)
-  }
+  options = read_options() catch stop { return show_usage(stop) }
 
-  var required: Requirements? = none
+  var required: report.Request? = none
   if options.rules is some(file) {
     source = shown_name(file.path())
-    required = read_rules(file.path()) catch e {
+    requirements = read_rules(file.path()) catch e {
       return match e {
         io.Error(cause) => complain(:unreadable, messages.unreadable(source, cause))
         AlsoTheOutput(_) => complain(:unreadable, messages.also_the_output(source))
         rules.Refusal(why) => complain(:bad_rules, messages.explain_refusal(source, why))
       }
     }
+
+    required = report.Request { requirements, shows_expiry: not options.until.is_empty() }
   }
 
   if options.files.is_empty() { return handle_input(none, required) }
@@ -293,10 +310,12 @@ fn run() -> Outcome {
   outcome
 }
 
-// If the option is given, no card is handled until its rules are read, and then it's by those.
+// With --require, no card is handled until its rules are read, and then it's by those. The report
+// has a sixth column exactly when --until is given.
 claim before handle_card(_, _, required) {
   last cli.read<Options>(_, _, _, _, _) returned options and match options.rules {
-    some(_) => last rules.parse returned requirements and required == requirements
+    some(_) => last rules.parse returned requirements
+      and required == report.Request { requirements, shows_expiry: not options.until.is_empty() }
     none => required is none
   }
 }

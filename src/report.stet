@@ -3,9 +3,13 @@
 import time { Date }
 import ./cards { Card }
 import ./dates { StatedDate }
+import ./expiry
 import ./fields { Vaccination }
 import ./protection { Verdict }
-import ./rules { Requirement }
+import ./rules { Requirement, Requirements }
+
+// What the command line asks of a report.
+pub data Request { requirements: Requirements, shows_expiry: Bool }
 
 data Dose { date: StatedDate, verdict: Verdict }
 
@@ -108,7 +112,7 @@ spec fn finding_form(deciding: Dose?) -> [u8] {
   word.bytes + ['\t'] + dates.written_form(dose.date)
 }
 
-spec fn line_form(card: Card, requirement: Requirement, deciding: Dose?) -> [u8] {
+spec fn five_columns_form(card: Card, requirement: Requirement, deciding: Dose?) -> [u8] {
   card.animal.bytes
     + ['\t']
     + dates.written_form(:day(card.intake))
@@ -116,33 +120,65 @@ spec fn line_form(card: Card, requirement: Requirement, deciding: Dose?) -> [u8]
     + requirement.vaccine.bytes
     + ['\t']
     + finding_form(deciding)
+}
+
+spec fn expiry_form(card: Card, requirement: Requirement, deciding: Dose?) -> [u8] {
+  dose = deciding else return ['-']
+  end = expiry.of_dose(dose.date, requirement.months, card.intake) else return ['-']
+  expiry.written_form(end)
+}
+
+spec fn line_form(
+  card: Card,
+  requirement: Requirement,
+  deciding: Dose?,
+  shows_expiry: Bool,
+) -> [u8] {
+  five_columns_form(card, requirement, deciding)
+    + (if shows_expiry { ['\t'] + expiry_form(card, requirement, deciding) } else { [] })
     + ['\n']
 }
 
 // Every byte that's written for a card.
-pub spec fn form_of(card: Card, requirements: [Requirement]) -> [u8] {
-  requirements.flat_map(each => line_form(card, each, deciding_dose(card, each)))
+pub spec fn form_of(card: Card, request: Request) -> [u8] {
+  request.requirements.flat_map(
+    each => line_form(card, each, deciding_dose(card, each), request.shows_expiry)
+  )
 }
 
-fn line(card: Card, requirement: Requirement, deciding: Dose?) -> List<u8> {
-  claim result == line_form(card, requirement, deciding)
+fn five_columns(card: Card, requirement: Requirement, deciding: Dose?) -> List<u8> {
+  claim result == five_columns_form(card, requirement, deciding)
 
   intake = StatedDate.day(card.intake).spelling()
   start = concat([card.animal, "\t", intake, "\t", requirement.vaccine, "\t"])
-  dose = deciding else return concat([start, "missing\t-\n"])
-  concat([start, dose.verdict.word, "\t", dose.date.spelling(), "\n"])
+  dose = deciding else return concat([start, "missing\t-"])
+  concat([start, dose.verdict.word, "\t", dose.date.spelling()])
+}
+
+fn expiry_column(card: Card, requirement: Requirement, deciding: Dose?) -> List<u8> {
+  claim result == expiry_form(card, requirement, deciding)
+
+  dose = deciding else return ['-']
+  end = expiry.of_dose(dose.date, requirement.months, card.intake) else return ['-']
+  end.spelling()
 }
 
 pub data Report { lines: List<u8>, is_all_covered: Bool }
 
-pub fn write(card: Card, requirements: [Requirement]) -> Report {
-  claim result.lines == form_of(card, requirements)
-  claim result.is_all_covered == every each in requirements { is_covered(card, each) }
+pub fn write(card: Card, request: Request) -> Report {
+  claim result.lines == form_of(card, request)
+  claim result.is_all_covered == every each in request.requirements { is_covered(card, each) }
 
   var lines = List<u8>(), is_all_covered = true
-  for requirement in requirements {
+  for requirement in request.requirements {
     deciding = deciding_dose(card, requirement)
-    lines.extend(line(card, requirement, deciding))
+    lines.extend(five_columns(card, requirement, deciding))
+    if request.shows_expiry {
+      lines.push('\t')
+      lines.extend(expiry_column(card, requirement, deciding))
+    }
+
+    lines.push('\n')
     if deciding?.verdict != :covered { is_all_covered = false }
   }
 

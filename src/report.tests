@@ -2,7 +2,7 @@ fn report_on(vaccinations: [Text], rules_file: Str) -> Report {
   middle = vaccinations.map(each => "vaccination: {each}\n").join("")
   text = "animal: K-1 Rex\nintake: 2026-03-14\n{middle}end"
   card = cards.check(text.lines().map(line => cards.Line(1, copy line.bytes)))
-  write(card, rules.parse(rules_file))
+  write(card, Request { requirements: rules.parse(rules_file), shows_expiry: false })
 }
 
 // The last two columns, when rabies shots last for 36 months after a wait of 21 days.

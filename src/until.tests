@@ -1,0 +1,153 @@
+// These tests run the real main with --until, on a simulated machine.
+import server/scenarios { CommandResult, run_command }
+import ./main as program
+
+fn with_rules(rules: [u8], scene: fn()) {
+  scenarios.run(program.main, autostart: false, files: [("rules.txt", rules)], scene)
+}
+
+fn expect_report(rules: [u8], input: Str, ending: CommandResult) {
+  with_rules(rules, () => {
+    expect run_command("--require rules.txt --until", input: input) == ending
+    expect run_command("--until --require rules.txt", input: input) == ending
+    expect run_command("--require rules.txt --until -", input: input) == ending
+  })
+}
+
+const rex = """
+  animal: K-1 Rex
+  intake: 2026-03-14
+  vaccination: Rabies, 2023-03-14, day
+  vaccination: dhpp, 2025-11-02, day
+  end\n
+  """
+
+test "each line says when its dose runs out, by that requirement's months" with scenarios {
+  rules = "rabies, 36, 21\ndistemper, 12, 7, DHPP\nparvovirus, 18, 7, DHPP\n"
+  expect_report(rules, rex, CommandResult {
+    stdout: """
+      K-1 Rex\t2026-03-14\trabies\tcovered\t2023-03-14\t2026-03-14
+      K-1 Rex\t2026-03-14\tdistemper\tcovered\t2025-11-02\t2026-11-02
+      K-1 Rex\t2026-03-14\tparvovirus\tcovered\t2025-11-02\t2027-05-02\n
+      """,
+  })
+}
+
+test "the date is given whatever the verdict, if there's a dose" with scenarios {
+  rules = "rabies, 12, 21\n"
+  input = """
+    animal: A
+    intake: 2026-03-14
+    vaccination: rabies, 2025-03-13, day
+    end
+    animal: B
+    intake: 2026-03-14
+    vaccination: rabies, 2026-02-22, day
+    end
+    animal: C
+    intake: 2026-03-14
+    end
+    animal: D
+    intake: 2026-03-14
+    vaccination: rabies, 2026-03-15, day
+    end
+    animal: E
+    intake: 2026-03-14
+    vaccination: rabies, 2025-04-01, day
+    vaccination: rabies, 2025-12-31, day
+    end\n
+    """
+  expect_report(rules, input, CommandResult {
+    exit_code: 1,
+    stdout: """
+      A\t2026-03-14\trabies\texpired\t2025-03-13\t2026-03-13
+      B\t2026-03-14\trabies\ttoo recent\t2026-02-22\t2027-02-22
+      C\t2026-03-14\trabies\tmissing\t-\t-
+      E\t2026-03-14\trabies\tcovered\t2025-12-31\t2026-12-31\n
+      """,
+    stderr: """
+      (stdin):12: rejected the card for "D"
+      (stdin):14:   the "rabies" vaccination of 2026-03-15 must have happened after intake on 2026-03-14\n
+      """,
+  })
+}
+
+test "a dose may run out at the end of a short month, or past the year 9999" with scenarios {
+  rules = "kennel cough, 6, 0\n"
+  input = """
+    animal: A
+    intake: 2026-02-28
+    vaccination: kennel cough, 2025-08-31, day
+    end
+    animal: B
+    intake: 2024-03-01
+    vaccination: kennel cough, 2023-08-31, day
+    end
+    animal: C
+    intake: 2024-03-01
+    vaccination: kennel cough, 2024-02-29, day
+    end
+    animal: D
+    intake: 9999-12-31
+    vaccination: kennel cough, 9999-12-31, day
+    end\n
+    """
+  expect_report(rules, input, CommandResult {
+    exit_code: 1,
+    stdout: """
+      A\t2026-02-28\tkennel cough\tcovered\t2025-08-31\t2026-02-28
+      B\t2024-03-01\tkennel cough\texpired\t2023-08-31\t2024-02-29
+      C\t2024-03-01\tkennel cough\tcovered\t2024-02-29\t2024-08-29
+      D\t9999-12-31\tkennel cough\tcovered\t9999-12-31\t10000-06-30\n
+      """,
+  })
+}
+
+test "a vague dose never gets an exact day" with scenarios {
+  rules = "rabies, 12, 21\nlepto, 18, 0\n"
+  input = """
+    animal: A
+    intake: 2026-03-14
+    vaccination: rabies, 2025-03, month
+    vaccination: lepto, 2025, year
+    end
+    animal: B
+    intake: 2026-03-14
+    vaccination: rabies, 2024, year
+    vaccination: lepto, 2026, year
+    end\n
+    """
+  expect_report(rules, input, CommandResult {
+    exit_code: 1,
+    stdout: """
+      A\t2026-03-14\trabies\tunsure\t2025-03\t2026-03
+      A\t2026-03-14\tlepto\tcovered\t2025\t-
+      B\t2026-03-14\trabies\texpired\t2024\t2025
+      B\t2026-03-14\tlepto\tcovered\t2026\t2027\n
+      """,
+  })
+}
+
+test "a comment can't hide a requirement with the option either" with scenarios {
+  expect_report("rabies, 36, 21\n#\u{2028}lepto, 12, 0", rex, CommandResult {
+    exit_code: 2,
+    stderr: "rules.txt:2: a stray line break in this comment may hide a requirement, so retype it\n",
+  })
+}
+
+test "the option is wrong without --require, or twice" with scenarios {
+  with_rules("rabies, 36, 21", () => {
+    expect run_command("--until", input: rex)
+      == CommandResult { exit_code: 2, stderr: "cards: --until needs --require (see --help)\n" }
+    expect run_command("--until --require rules.txt --until", input: rex)
+      == CommandResult { exit_code: 2, stderr: "cards: --until was given twice (see --help)\n" }
+  })
+}
+
+test "the help describes the option" with scenarios {
+  with_rules("", () => {
+    help = run_command(each("--help", "--until --help"))
+    expect help.exit_code == 0 and help.stdout.contains("--until adds a sixth column")
+    expect not help.stdout.contains("repeat")
+  })
+}
