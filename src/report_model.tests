@@ -69,8 +69,14 @@ fn verdict_of(date: Parts, rule: Rule, intake: Parts) -> Text {
   if possible.any(day => days_after(day, rule.wait) > intake) { "too recent" } else { "expired" }
 }
 
-// The last two columns.
-fn finding(animal: Animal, rule: Rule) -> Text {
+fn until_of(date: Parts, rule: Rule, intake: Parts) -> Text {
+  possible = days_covered(date).filter(day => day <= intake)
+  ends = possible.map(day => written(months_after(day, rule.months)[..date.size]))
+  if ends.all(end => end == ends[0]) { ends[0] } else { "-" }
+}
+
+// The fourth and fifth columns, and then the sixth.
+fn finding(animal: Animal, rule: Rule) -> (Text, Text) {
   names = rule.others + [rule.vaccine]
   doses = animal.shots
     .filter(shot => names.any(name => name.group == shot.name.group))
@@ -79,11 +85,11 @@ fn finding(animal: Animal, rule: Rule) -> Text {
     dates = doses.filter(dose => dose.1 == verdict).map(dose => dose.0)
     starts = dates.map(date => days_covered(date)[0])
     if starts.max() is some(latest) and starts.find(latest) is some(at) {
-      return "{verdict}\t{written(dates[at])}"
+      return ("{verdict}\t{written(dates[at])}", until_of(dates[at], rule, animal.intake))
     }
   }
 
-  "missing\t-"
+  ("missing\t-", "-")
 }
 
 fn card_of(tag: Int, animal: Animal) -> Text {
@@ -101,9 +107,10 @@ fn line_of(rule: Rule) -> Text {
   "{rule.vaccine.written}, {rule.months}, {rule.wait}{others}\n"
 }
 
-// The command agrees with the model, and says just what it would have said without the option.
+// The command agrees with the model, and says just what it would have said without an option.
+// --until adds its column, and changes nothing else.
 fn expect_agreement(rules: [Rule], animals: [Animal]) {
-  var input = "", report = "", exit_code = 0
+  var input = "", report = "", with_until = "", exit_code = 0
   for tag, animal in animals {
     input.add(card_of(tag, animal))
     if animal.shots.any(shot => shot.date[0] == 0 or days_covered(shot.date)[0] > animal.intake) {
@@ -112,8 +119,10 @@ fn expect_agreement(rules: [Rule], animals: [Animal]) {
     }
 
     for rule in rules {
-      found = finding(animal, rule)
-      report.add("K-{tag}\t{written(animal.intake)}\t{rule.vaccine.written}\t{found}\n")
+      (found, until) = finding(animal, rule)
+      line = "K-{tag}\t{written(animal.intake)}\t{rule.vaccine.written}\t{found}"
+      report.add("{line}\n")
+      with_until.add("{line}\t{until}\n")
       if not found.starts_with("covered") { exit_code = 1 }
     }
   }
@@ -123,6 +132,8 @@ fn expect_agreement(rules: [Rule], animals: [Animal]) {
     ending = run_command("--require rules", input: input)
     expect (ending.exit_code, ending.stdout) == (exit_code, report)
     expect ending.stderr == run_command("", input: input).stderr
+    expect run_command("--require rules --until", input: input)
+      == scenarios.CommandResult { ..ending, stdout: with_until }
   })
 }
 

@@ -102,10 +102,21 @@ awk 'BEGIN { for (i = 0; i < 200000; i++) print "v" i ", 12, 0, all" }' > rules
 { start_card; printf 'vaccination: ALL, 2026, year\nend\n'; } > covered
 expect_exit 0 --require rules covered
 expect_count 200000 'covered' out
+mv out five_columns
+expect_exit 0 --require rules --until covered
+expect_count 200000 '2026.2027$' out
+cut -f 1-5 out | cmp - five_columns
 cat rules rules > twice
 expect_exit 2 --require twice covered
 expect_count 200000 '^twice:[0-9]*: .*already required' err
 [ ! -s out ]
+
+# A comment's line break is found however many spaces follow it.
+{ printf 'all, 12, 0\n#\r'; head -c 20000000 /dev/zero | tr '\0' '\r'; } > spaced
+expect_exit 0 --require spaced covered
+printf 'lepto, 12, 0' >> spaced
+expect_exit 2 --require spaced covered
+expect_count 1 '^spaced:2: a stray line break' err
 
 # A folder isn't a rules file.
 expect_exit 2 --require . covered
