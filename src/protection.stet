@@ -13,7 +13,7 @@ pub table Verdict | word: Str {
 }
 
 // The last day on which a dose protects, as YYYYMMDD. Its year may be past 9999.
-spec fn expiry(given: Date, months: Int) -> Int {
+pub spec fn expiry(given: Date, months: Int) -> Int {
   count = given.year * 12 + given.month - 1 + months
   (year, month) = (count / 12, count % 12 + 1)
   year * 10_000 + month * 100 + min(given.day, time.month_length(year, month))
@@ -31,7 +31,7 @@ spec fn protects(given: Date, requirement: Requirement, day: Date) -> Bool {
   not is_waiting(given, requirement.wait, day) and not has_run_out(given, requirement.months, day)
 }
 
-spec fn is_possible(given: Date, dose: StatedDate, intake: Date) -> Bool {
+pub spec fn is_possible(given: Date, dose: StatedDate, intake: Date) -> Bool {
   dates.covers(dose, given) and dates.is_on_or_before(given, intake)
 }
 
