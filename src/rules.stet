@@ -35,10 +35,22 @@ spec fn states(line: [u8], requirement: Requirement) -> Bool {
     and every name in [requirement.vaccine] + requirement.other_names { fields.is_name(name) }
 }
 
-// The list is what the file's lines say, in order, with none left out.
+// The list is what the file's lines say, in order, with none left out or hidden in a comment.
 spec fn lists_all(requirements: [Requirement], lines: [[u8]]) -> Bool {
   stated = lines.filter(line => not is_blank_or_comment(line))
-  requirements.size == stated.size and every at, line in stated { states(line, requirements[at]) }
+  requirements.size == stated.size
+    and every at, line in stated { states(line, requirements[at]) }
+    and every line in lines { not (is_blank_or_comment(line) and goes_on_below(line)) }
+}
+
+// The line has a #, then a line break, and then something that isn't a space.
+spec fn goes_on_below(line: [u8]) -> Bool {
+  chars = line.utf8_lossy().chars.remaining()
+  any at, c in chars {
+    c is '\n' | '\r' | '\u{b}' | '\u{c}' | '\u{85}' | '\u{2028}' | '\u{2029}'
+      and any before in 0..at { chars[before] == '#' }
+      and any after in at..chars.size { not chars[after].is_space() }
+  }
 }
 
 fn read_name(part: Str) -> Text {
@@ -76,10 +88,14 @@ fn is_blank_or_comment(line: [u8]) -> Bool {
   unicode.trim(line.utf8_lossy()).get(0) is none | some('#')
 }
 
-// An editor may show the rest of such a comment as a line of its own. Line breaks are white space,
-// so trimming drops those that come before the # or have only spaces after them.
+// An editor may show the rest of such a comment as a line of its own.
 fn has_inner_break(line: [u8]) -> Bool {
-  unicode.trim(line.utf8_lossy()).chars.any(c => appearance.is_line_break(c))
+  claim result == goes_on_below(line)
+
+  chars = line.utf8_lossy().char_list()
+  start = chars.find('#') else return false
+  end = chars.find_last_where(c => not c.is_space()) else panic("a # isn't a space")
+  chars[start..end].any(c => appearance.is_line_break(c))
 }
 
 // Even a bad line has one, so that mending that line doesn't bring a repeat to light.
