@@ -1,0 +1,33 @@
+// A line is never counted for an animal if the card's layout shows that it may not be its own.
+// These tests run the real main, on a simulated machine.
+import server/scenarios { CommandResult, run_command }
+import ./main as program
+
+fn expect_run(arguments: Str, input: [u8], ending: CommandResult) {
+  files: [(Str, [u8])] = [("rules.txt", "rabies, 12, 21\n")]
+  scenarios.run(program.main, autostart: false, files: files, () => {
+    expect run_command(arguments, input: input) == ending
+  })
+}
+
+const detached =
+  "this line may belong to another card, since a blank line comes before the animal field"
+
+test "a dose below a card's end doesn't go to the next animal" with scenarios {
+  input = """
+    animal: Rex
+    intake: 2026-03-14
+    vaccination: rabies, 2025-06-01, day
+    end
+    vaccination: rabies, 2026-01-10, day
+
+    animal: Tib
+    intake: 2026-03-14
+    end\n
+    """
+  expect_run("--require rules.txt", input, CommandResult {
+    exit_code: 1,
+    stdout: "Rex\t2026-03-14\trabies\tcovered\t2025-06-01\n",
+    stderr: "(stdin):5: rejected the card for \"Tib\"\n(stdin):5:   {detached}\n",
+  })
+}
