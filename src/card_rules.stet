@@ -34,11 +34,19 @@ spec fn is_late(line: Line, stated: Vaccination, intake: Date) -> Bool {
     and not stated.date.may_be_on_or_before(intake)
 }
 
+// A line's number is skipped above the card's first animal line. Splitter.add claims that this is
+// so exactly when the input has a blank line there.
+pub spec fn has_gap_above_animal(lines: [Line]) -> Bool {
+  lines.find_where(line => line.kind == :animal) is some(animal)
+    and any at in 0..animal { lines[at].number + 1 < lines[at + 1].number }
+}
+
 // There's nothing wrong with the card.
 pub spec fn is_valid(lines: [Line]) -> Bool {
   lines.count(line => line.kind == :animal) == 1
     and lines.count(line => line.kind == :intake) == 1
     and lines.last()?.kind == :end
+    and not has_gap_above_animal(lines)
     and every line in lines { is_well_formed(line) }
     and every day: Date {
       every stated: Vaccination {

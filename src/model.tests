@@ -154,7 +154,7 @@ fn Entry.complaint(self, intake: When?) -> Text? {
   }
 }
 
-data Numbered { number: Int, entry: Entry }
+data Numbered { number: Int, entry: Entry, follows_blank: Bool }
 
 fn faults_of(card: [Numbered]) -> List<Complaint> {
   animal = card.first_where(line => line.entry is :animal(_))
@@ -179,6 +179,12 @@ fn faults_of(card: [Numbered]) -> List<Complaint> {
     }
 
     if at == 0 and animal is none { found.push("no animal field") }
+    if at == 0
+        and animal is some(first)
+        and card[1..].any(each => each.follows_blank and each.number <= first.number) {
+      found.push("may belong to another card")
+    }
+
     if at == 0 and intake is none { found.push("no intake field") }
     if at == card.size - 1 and line.entry is not :end { found.push("the input stops") }
     for words in found { faults.push(Complaint { line: line.number, words }) }
@@ -241,7 +247,8 @@ fn cards_in(entries: [Entry]) -> List<List<Numbered>> {
   var cards: List<List<Numbered>> = [[]]
   for index, entry in entries {
     if entry is not :blank {
-      cards[cards.size - 1].push(Numbered { number: index + 1, entry })
+      follows_blank = index > 0 and entries[index - 1] is :blank
+      cards[cards.size - 1].push(Numbered { number: index + 1, entry, follows_blank })
     }
 
     if entry is :end { cards.push([]) }
@@ -340,12 +347,13 @@ fn Field.entry(self) -> Entry {
 data Sample { animal: Name, intake: When, above: List<Field>, below: List<Field> }
   where animal.is_good
 
+// The animal comes as late as it may, which is just above the first blank line.
 fn Sample.entries(self) -> List<Entry> {
   var entries = @above.map(field => field.entry())
   entries.push(:intake(@intake, :day))
   entries.extend(@below.map(field => field.entry()))
-  entries.extend([:animal(@animal), :end])
-  entries
+  entries.insert(entries.find(:blank) else entries.size, :animal(@animal))
+  entries + [Entry.end]
 }
 
 const leap_day = When { year: :leap, month: :february, day: :leap_day }
@@ -379,6 +387,15 @@ test "good cards, with one slip among them" (first: Sample, second: Sample, slip
   }
 
   expect_agreement(entries)
+}
+
+test "good cards, with any lines and a blank one between them" (
+  first: Sample,
+  between: List<Field>,
+  second: Sample,
+) with scenarios {
+  added = between.map(field => field.entry()) + [Entry.blank]
+  expect_agreement(first.mended() + added + second.mended())
 }
 
 test "any lines in any order" (entries: List<Entry>) with scenarios { expect_agreement(entries) }

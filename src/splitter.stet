@@ -12,6 +12,30 @@ spec fn has_no_end(lines: [Line]) -> Bool {
 
 spec fn without_blanks(lines: [Line]) -> [Line] { lines.filter(line => line.kind is not :blank) }
 
+// None of these lines is blank in the input, and all that's between them or after them is.
+spec fn skips_just_blanks(lines: [Line], input: [Line]) -> Bool {
+  every at, line in lines {
+    next = if at + 1 < lines.size { lines[at + 1].number } else { input.size + 1 }
+    1 <= line.number < next <= input.size + 1
+      and input[line.number - 1].kind is not :blank
+      and every index in line.number..next - 1 { input[index].kind is :blank }
+  }
+}
+
+// The input has a blank line between the lines with these two numbers.
+spec fn has_blank_between(input: [Line], top: Int, bottom: Int) -> Bool {
+  any index, line in input { line.kind is :blank and top < index + 1 < bottom }
+}
+
+proof fn gaps_are_blanks(card: [Line], input: [Line], up_to: Int) {
+  require skips_just_blanks(card, input), 0 <= up_to < card.size
+  claim card[0].number <= card[up_to].number
+  claim has_blank_between(input, card[0].number, card[up_to].number)
+    == any at in 0..up_to { card[at].number + 1 < card[at + 1].number }
+
+  if up_to > 0 { gaps_are_blanks(card, input, up_to - 1) }
+}
+
 pub type Splitter {
   line_number: Int = 0,
   pending: List<Line> = [],
@@ -23,6 +47,7 @@ pub type Splitter {
   // Each line that isn't blank is in just one card, in order and with its own number.
   claim @returned + @pending == without_blanks(@added)
   claim every index, line in @added { line.number == index + 1 }
+  claim skips_just_blanks(@pending, @added)
 
 pub fn Splitter.new() -> Splitter {
   claim result.added.is_empty() and result.returned.is_empty()
@@ -44,6 +69,12 @@ pub fn Splitter.add(edit self, bytes: [u8]) -> List<Line>? {
     card.last()?.kind == :end and has_no_end(card[..card.size - 1])
   }
 
+  // A card's line numbers show whether it had a blank line above its first animal line.
+  claim if result is some(card) and card.find_where(line => line.kind == :animal) is some(animal) {
+    cards.has_gap_above_animal(card)
+      == has_blank_between(@added, card[0].number, card[animal].number)
+  }
+
   @line_number += 1
   content = if @line_number == 1 { bytes.strip_prefix(byte_order_mark) else bytes } else { bytes }
   line = Line(@line_number, content)
@@ -52,6 +83,7 @@ pub fn Splitter.add(edit self, bytes: [u8]) -> List<Line>? {
   if kind is not :blank { @pending.push(line) }
   if kind is not :end { return none }
 
+  proof gaps_are_blanks(@pending, @added, @pending.find_where(each => each.kind == :animal) else 0)
   @returned = proof_only(@returned + @pending)
   replace(edit @pending, [])
 }
