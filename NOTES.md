@@ -27,12 +27,14 @@
 12. On a report, `--until` never changes the first five columns, which lines there are, or the exit
     code that the cards earn.
 13. A comment never hides a requirement behind a stray line break.
+14. No card passes with a blank line after its first line and before its first `animal` line.
 
 ## Other rules
 - Dates are in the Gregorian calendar, in the years 0001 to 9999. There's no year 0000.
 - No date is compared with today's, so a card gets the same verdict whenever it's read.
 - The output's file is found through /dev/stdout. If looking that up fails, an ordinary file is
   reported as unreadable. On a system that has no /dev/stdout, no input is taken for the output.
+- A card that has no `animal` line is rejected for that, and never for its blank lines.
 - A card's warnings are written before the card.
 - In the rule for warnings, a space is any of Unicode's white space, in UTF-8. An invisible
   character, such as a zero-width space, isn't one, either beside the precision or before `x-`.

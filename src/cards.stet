@@ -7,10 +7,10 @@ import ./fields {
   FieldProblem, Kind, Vaccination, states_animal, states_intake, states_vaccination,
 }
 
-pub type Line { pub readonly number: Int, pub readonly bytes: List<u8>, pub readonly kind: Kind }
+pub type Line { pub readonly number: Size, pub readonly bytes: List<u8>, pub readonly kind: Kind }
   claim @kind == fields.kind_of(@bytes)
 
-pub fn Line.new(number: Int, take bytes: List<u8>) -> Line {
+pub fn Line.new(number: Size, take bytes: List<u8>) -> Line {
   kind = fields.kind_of(bytes)
   Line { number, bytes, kind }
 }
@@ -32,6 +32,7 @@ pub type Problem =
   | repeated(Kind, first_line: Int)
   | after_intake(Vaccination, intake: Date)
   | no_end
+  | detached  // A blank line comes between this, the first line, and the first animal line.
 
 pub data Fault { line: Int, problem: Problem }
 pub data Rejection { first_line: Int, animal: Text?, faults: List<Fault> }
@@ -166,6 +167,21 @@ fn check_layout(lines: [Line], edit faults: List<Fault>) {
   if last.kind is not :end { faults.push(Fault { line: last.number, problem: :no_end }) }
 }
 
+// Finds a first line that may have been meant for the card above.
+// Blank lines aren't among a card's lines, so they show as gaps in the numbers.
+fn check_start(lines: [Line], edit faults: List<Fault>) {
+  claim only_gains_true_faults(lines, old faults, faults)
+  claim if has_gap_above_animal(lines) { blames(faults, lines[0]) }
+
+  animal = lines.find_where(line => line.kind == :animal) else return
+  for at in 0..animal {
+    if lines[at + 1].number - lines[at].number > 1 {
+      faults.push(Fault { line: lines[0].number, problem: :detached })
+      return
+    }
+  }
+}
+
 // Checks one card's lines, up to and including its `end`. It fails with a Rejection.
 pub fn check(lines: [Line]) -> Card {
   require not lines.is_empty()
@@ -209,6 +225,7 @@ pub fn check(lines: [Line]) -> Card {
   intake = find_intake(lines, edit faults)
   vaccinations = read_vaccinations(lines, intake, edit faults)
   check_layout(lines, edit faults)
+  check_start(lines, edit faults)
   prove blames_all(faults, lines)
 
   if faults.is_empty() and animal is some(name) and intake is some(day) {

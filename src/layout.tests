@@ -31,3 +31,23 @@ test "a dose below a card's end doesn't go to the next animal" with scenarios {
     stderr: "(stdin):5: rejected the card for \"Tib\"\n(stdin):5:   {detached}\n",
   })
 }
+
+test "a card with a detached first line has its other faults reported too" with scenarios {
+  expect_run("", "\nmeds: insulin\nhello\n \r\ndiet: fish\n\nanimal: Tib\n\n", CommandResult {
+    exit_code: 1,
+    stderr: """
+      (stdin):2: rejected the card for "Tib"
+      (stdin):2:   the card has no intake field
+      (stdin):2:   {detached}
+      (stdin):3:   expected "NAME: VALUE" or "end"
+      (stdin):7:   the input stops before the card's "end" line\n
+      """,
+  })
+}
+
+test "a card with no animal isn't blamed for a blank line" with scenarios {
+  expect_run("", "diet: fish\n\nintake: 2026-03-14\nend\n", CommandResult {
+    exit_code: 1,
+    stderr: "(stdin):1: rejected a card\n(stdin):1:   the card has no animal field\n",
+  })
+}

@@ -49,6 +49,8 @@ fn describe(problem: Problem) -> Text {
       "the {vaccine} vaccination of {date} must have happened after intake on {intake}"
     }
     :no_end => "the input stops before the card's \"end\" line"
+    :detached =>
+      "this line may belong to another card, since a blank line comes before the animal field"
   }
 }
 
