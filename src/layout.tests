@@ -51,3 +51,71 @@ test "a card with no animal isn't blamed for a blank line" with scenarios {
     stderr: "(stdin):1: rejected a card\n(stdin):1:   the card has no animal field\n",
   })
 }
+
+fn nested_in(extension_line: Int) -> Text {
+  "this line may be part of the extension on line {extension_line}, since it's indented further"
+}
+
+test "a puppy doesn't get its mother's dose" with scenarios {
+  input = """
+    animal: Pup
+    intake: 2026-03-14
+    mother:
+      name: Bella
+      vaccination: rabies, 2025-06-01, day
+    end\n
+    """
+  expect_run("--require rules.txt", input, CommandResult {
+    exit_code: 1,
+    stderr: "(stdin):1: rejected the card for \"Pup\"\n(stdin):5:   {nested_in(3)}\n",
+  })
+}
+
+test "a wrapped note's end closes and rejects its card, and other indenting passes" with scenarios {
+  input = """
+    animal: Pup
+    intake: 2026-03-14
+    note: soft food until the week
+    \tend
+    vaccination: rabies, 2027-01-01, day
+    end
+
+
+      diet: fish
+      intake: 2026-03-14
+      animal: Tib
+
+      mother:
+        name: Bella
+      vaccination: rabies, 2025-06-01, day
+      end
+    animal: Rex
+      intake: 2026-03-14
+    diet: dry
+    end\n
+    """
+  expect_run("", input, CommandResult {
+    exit_code: 1,
+    stdout: """
+      animal: Tib
+      intake: 2026-03-14
+      vaccination: rabies, 2025-06-01, day
+        diet: fish
+        mother:
+          name: Bella
+      end
+
+      animal: Rex
+      intake: 2026-03-14
+      diet: dry
+      end\n\n
+      """,
+    stderr: """
+      (stdin):1: rejected the card for "Pup"
+      (stdin):4:   {nested_in(3)}
+      (stdin):5: rejected a card
+      (stdin):5:   the card has no animal field
+      (stdin):5:   the card has no intake field\n
+      """,
+  })
+}
