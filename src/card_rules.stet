@@ -41,12 +41,26 @@ pub spec fn has_gap_above_animal(lines: [Line]) -> Bool {
     and any at in 0..animal { lines[at].number + 1 < lines[at + 1].number }
 }
 
+// The line at `at` is a familiar field or `end`, and is indented further than an extension above
+// it.
+spec fn is_nested_in(lines: [Line], at: Int, above: Int) -> Bool {
+  0 <= above < at < lines.size
+    and lines[at].kind is :animal | :intake | :vaccination | :end
+    and lines[above].kind is :extension
+    and lines[at].indent > lines[above].indent
+}
+
+spec fn is_nested(lines: [Line], at: Int) -> Bool {
+  any above in 0..at { is_nested_in(lines, at, above) }
+}
+
 // There's nothing wrong with the card.
 pub spec fn is_valid(lines: [Line]) -> Bool {
   lines.count(line => line.kind == :animal) == 1
     and lines.count(line => line.kind == :intake) == 1
     and lines.last()?.kind == :end
     and not has_gap_above_animal(lines)
+    and every at in 0..lines.size { not is_nested(lines, at) }
     and every line in lines { is_well_formed(line) }
     and every day: Date {
       every stated: Vaccination {

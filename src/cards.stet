@@ -7,12 +7,19 @@ import ./fields {
   FieldProblem, Kind, Vaccination, states_animal, states_intake, states_vaccination,
 }
 
-pub type Line { pub readonly number: Size, pub readonly bytes: List<u8>, pub readonly kind: Kind }
+pub type Line {
+  pub readonly number: Size,
+  pub readonly bytes: List<u8>,
+  pub readonly kind: Kind,
+  pub readonly indent: Int,
+}
   claim @kind == fields.kind_of(@bytes)
+  claim @indent == fields.indent_of(@bytes)
 
 pub fn Line.new(number: Size, take bytes: List<u8>) -> Line {
   kind = fields.kind_of(bytes)
-  Line { number, bytes, kind }
+  indent = fields.indent_of(bytes)
+  Line { number, bytes, kind, indent }
 }
 
 // Only `check` makes a Card, so one that exists has passed.

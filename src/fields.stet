@@ -60,6 +60,17 @@ pub fn looks_like_vaccination(line: [u8]) -> Bool {
     and not unicode.trim(start.utf8_lossy()).first_bytes(2).equals_no_case_ascii("x-")
 }
 
+// Counts the spaces that a line begins with. Each is one, however wide it looks.
+pub fn indent_of(line: [u8]) -> Int {
+  var indent = 0, at = 0
+  while line.decode_char(at) is some((c, size)) and c.is_space() {
+    indent += 1
+    at += size
+  }
+
+  indent
+}
+
 pub data Vaccination { vaccine: Text, date: StatedDate }
 
 pub type FieldProblem =

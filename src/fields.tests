@@ -35,6 +35,15 @@ test "a line break before a field's colon doesn't let its value hide another fie
   expect kind_of("animal\r:\rvaccination: rabies, 2099, year") == :disguised
 }
 
+test "a line's indent counts the spaces that the rule for warnings allows, each as one" {
+  singles = List.filled_by(256, code => concat([[u8(code)]]))
+  characters = List.filled_by(0x10000, code => "{Char.of(u32(code)) else ' '}".into_bytes())
+  for gap in (singles + characters).filter(bytes => bytes != ",") {
+    is_space = looks_like_vaccination(concat(["a: b,", gap, "day"]))
+    expect indent_of(concat([" ", gap, "\ta : ", [u8(0xe9)]])) == if is_space { 3 } else { 1 }
+  }
+}
+
 test "an animal is any printable text" {
   expect read_animal("animal:  K-7: Zoë, a  beagle \r") == "K-7: Zoë, a  beagle"
   expect read_animal("animal: می\u{200c}شا") == "می\u{200c}شا"

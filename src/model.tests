@@ -109,7 +109,7 @@ fn Entry.written(self) -> List<u8> {
     :animal(name) => "ANIMAL :{name.written} "
     :intake(when, detail) => "intake:{when.written(detail)}"
     :vaccination(name, when, detail) =>
-      " Vaccination:{name.written} ,{when.written(detail)},  {detail.name}\r"
+      "Vaccination:{name.written} ,{when.written(detail)},  {detail.name}\r"
     :mislabeled(when, written, claimed) =>
       "vaccination: lepto, {when.written(written)}, {claimed.name}"
     :garbled(line) => line.written
@@ -122,8 +122,32 @@ fn Entry.written(self) -> List<u8> {
   text.into_bytes()
 }
 
-fn input_of(entries: [Entry]) -> List<u8> {
-  entries.flat_map(entry => concat([entry.written(), "\n"]))
+table Margin | written: Str {
+  flush      | ""
+  space      | " "
+  tab        | "\t"
+  wide       | "\u{3000}"
+  double     | "  "
+  mixed      | "\u{a0}\r "
+}
+
+data Numbered { number: Int, entry: Entry, margin: Margin, follows_blank: Bool }
+
+// The lines take the margins in turn, so just one margin indents them evenly.
+fn numbered(entries: [Entry], margins: [Margin]) -> List<Numbered> {
+  List.filled_by(entries.size, index => Numbered {
+    number: index + 1,
+    entry: entries[index],
+    margin: if margins.is_empty() { :flush } else { margins[index % margins.size] },
+    follows_blank: index > 0 and entries[index - 1] is :blank,
+  })
+}
+
+fn Numbered.written(self) -> List<u8> { concat([@margin.written, @entry.written(), "\n"]) }
+
+fn Numbered.depth(self) -> Int {
+  chars = system.decode_file_name(@written()).char_list()
+  chars.find_where(c => not c.is_space()) else panic("a card has no blank lines")
 }
 
 // A line of standard error, by the line that it names and some words that it has to have.
@@ -154,8 +178,6 @@ fn Entry.complaint(self, intake: When?) -> Text? {
   }
 }
 
-data Numbered { number: Int, entry: Entry, follows_blank: Bool }
-
 fn faults_of(card: [Numbered]) -> List<Complaint> {
   animal = card.first_where(line => line.entry is :animal(_))
   intake = card.first_where(line => line.entry is :intake(_, _))
@@ -176,6 +198,16 @@ fn faults_of(card: [Numbered]) -> List<Complaint> {
       found.push("already has an intake field, on line {first.number}")
     } else if line.entry.complaint(day) is some(words) {
       found.push(words)
+    }
+
+    if line.entry is not :extension(_, _) | :stray(_) {
+      extensions = card[..at].filter(
+        each => each.entry is :extension(_, _) and each.entry.complaint(day) is none
+      )
+      if extensions.min_by(each => (each.depth(), -each.number)) is some(outer)
+          and outer.depth() < line.depth() {
+        found.push("part of the extension on line {outer.number},")
+      }
     }
 
     if at == 0 and animal is none { found.push("no animal field") }
@@ -210,7 +242,7 @@ fn warning_at(line: Int) -> Complaint { Complaint { line, words: ": warning: " }
 
 fn warnings_of(card: [Numbered]) -> List<Complaint> {
   card
-    .filter(line => line.entry is :extension(_, _) and deserves_warning(line.entry.written()))
+    .filter(line => line.entry is :extension(_, _) and deserves_warning(line.written()))
     .map(line => warning_at(line.number))
 }
 
@@ -235,7 +267,7 @@ fn tidy_form(card: [Numbered]) -> List<u8> {
         vaccinations.add("vaccination: {name.written}, {when.written(detail)}, {detail.name}\n")
       :mislabeled(when, written, claimed) =>
         vaccinations.add("vaccination: lepto, {when.written(written)}, {claimed.name}\n")
-      :extension(_, _) => extensions.extend(input_of([line.entry]))
+      :extension(_, _) => extensions.extend(line.written())
       :garbled(_) | :stray(_) | :blank | :end => {}
     }
   }
@@ -243,15 +275,11 @@ fn tidy_form(card: [Numbered]) -> List<u8> {
   concat([animal, intake, vaccinations, extensions, "end\n\n"])
 }
 
-fn cards_in(entries: [Entry]) -> List<List<Numbered>> {
+fn cards_in(lines: [Numbered]) -> List<List<Numbered>> {
   var cards: List<List<Numbered>> = [[]]
-  for index, entry in entries {
-    if entry is not :blank {
-      follows_blank = index > 0 and entries[index - 1] is :blank
-      cards[cards.size - 1].push(Numbered { number: index + 1, entry, follows_blank })
-    }
-
-    if entry is :end { cards.push([]) }
+  for line in lines {
+    if line.entry is not :blank { cards[cards.size - 1].push(line) }
+    if line.entry is :end { cards.push([]) }
   }
 
   cards.filter(card => not card.is_empty())
@@ -282,9 +310,10 @@ fn expect_run(input: [u8], output: [u8], complaints: [Complaint]) {
 }
 
 // The command agrees with the model, and its output is already tidy.
-fn expect_agreement(entries: [Entry]) {
+fn expect_agreement(entries: [Entry], margins: [Margin] = []) {
+  lines = numbered(entries, margins)
   var output = List<u8>(), complaints = List<Complaint>()
-  for card in cards_in(entries) {
+  for card in cards_in(lines) {
     faults = faults_of(card)
     if faults.is_empty() {
       output.extend(tidy_form(card))
@@ -296,7 +325,7 @@ fn expect_agreement(entries: [Entry]) {
   }
 
   scenarios.run(program.main, autostart: false, () => {
-    expect_run(input_of(entries), output, complaints)
+    expect_run(lines.flat_map(line => line.written()), output, complaints)
     expect_run(output, output, warnings_of_tidy(output))
   })
 }
@@ -399,6 +428,33 @@ test "good cards, with any lines and a blank one between them" (
 }
 
 test "any lines in any order" (entries: List<Entry>) with scenarios { expect_agreement(entries) }
+
+test "any lines, with any margins" (entries: List<Entry>, margins: List<Margin>) with scenarios {
+  expect_agreement(entries, margins)
+}
+
+test "good cards, with any margins" (first: Sample, second: Sample, margins: List<Margin>)
+    with scenarios {
+  expect_agreement(first.mended() + second.mended(), margins)
+}
+
+test "every way to indent the lines of a card to three depths" with scenarios {
+  card: List<Entry> = [
+    :extension(:plain, []),
+    :animal(:word),
+    :extension(:own, [0xe9]),
+    :intake(leap_day, :day),
+    :vaccination(:word, leap_day, :year),
+    :end,
+  ]
+  var ways: List<List<Margin>> = [[]]
+  for _ in card {
+    ways =
+      ways.flat_map(way => [Margin.flush, Margin.wide, Margin.double].map(margin => way + [margin]))
+  }
+
+  expect_agreement(card.repeat(ways.size), ways.flatten())
+}
 
 const few_lines: List<Entry> = [
   :animal(:with_colon),
