@@ -28,6 +28,8 @@
     code that the cards earn.
 13. A comment never hides a requirement behind a stray line break.
 14. No card passes with a blank line after its first line and before its first `animal` line.
+15. No card passes with an `animal`, `intake`, `vaccination` or `end` line that begins with more
+    spaces than an extension line above it.
 
 ## Other rules
 - Dates are in the Gregorian calendar, in the years 0001 to 9999. There's no year 0000.
@@ -35,6 +37,9 @@
 - The output's file is found through /dev/stdout. If looking that up fails, an ordinary file is
   reported as unreadable. On a system that has no /dev/stdout, no input is taken for the output.
 - A card that has no `animal` line is rejected for that, and never for its blank lines.
+- A line's indent stops at an invisible character, even a byte-order mark, unless that's at the very
+  start of the input. A line that's indented too far is said to be under the least indented
+  extension above it, or the nearest of those if they tie.
 - A card's warnings are written before the card.
 - In the rule for warnings, a space is any of Unicode's white space, in UTF-8. An invisible
   character, such as a zero-width space, isn't one, either beside the precision or before `x-`.

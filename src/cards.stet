@@ -40,6 +40,7 @@ pub type Problem =
   | after_intake(Vaccination, intake: Date)
   | no_end
   | detached  // A blank line comes between this, the first line, and the first animal line.
+  | nested(extension_line: Int)
 
 pub data Fault { line: Int, problem: Problem }
 pub data Rejection { first_line: Int, animal: Text?, faults: List<Fault> }
@@ -189,6 +190,37 @@ fn check_start(lines: [Line], edit faults: List<Fault>) {
   }
 }
 
+// Finds each familiar field or `end` that's indented as if it were part of an extension.
+fn check_indents(lines: [Line], edit faults: List<Fault>) {
+  claim only_gains_true_faults(lines, old faults, faults)
+  claim every at, line in lines {
+    if is_nested(lines, at) { blames(faults, line) }
+  }
+
+  var outermost: Int? = none  // The latest of the least indented extensions so far.
+  for at, line in lines {
+    invariant if outermost is some(outer) { 0 <= outer < at and lines[outer].kind is :extension }
+    invariant every above in 0..at {
+      if lines[above].kind is :extension {
+        outermost is some(outer) and lines[outer].indent <= lines[above].indent
+      }
+    }
+
+    invariant only_gains_true_faults(lines, old faults, faults)
+    invariant every done in 0..at {
+      if is_nested(lines, done) { blames(faults, lines[done]) }
+    }
+
+    if outermost is some(outer) and line.indent > lines[outer].indent {
+      if line.kind is :animal | :intake | :vaccination | :end {
+        faults.push(Fault { line: line.number, problem: :nested(lines[outer].number) })
+      }
+    } else if line.kind is :extension {
+      outermost = at
+    }
+  }
+}
+
 // Checks one card's lines, up to and including its `end`. It fails with a Rejection.
 pub fn check(lines: [Line]) -> Card {
   require not lines.is_empty()
@@ -233,6 +265,7 @@ pub fn check(lines: [Line]) -> Card {
   vaccinations = read_vaccinations(lines, intake, edit faults)
   check_layout(lines, edit faults)
   check_start(lines, edit faults)
+  check_indents(lines, edit faults)
   prove blames_all(faults, lines)
 
   if faults.is_empty() and animal is some(name) and intake is some(day) {

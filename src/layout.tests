@@ -119,3 +119,19 @@ test "a wrapped note's end closes and rejects its card, and other indenting pass
       """,
   })
 }
+
+test "a nested line is still read, so its other faults are reported too" with scenarios {
+  input =
+    "mother:\n animal: Bella\n intake: 2026-03-14\n vaccination: a, 2027, year\nanimal: Pup\nend"
+  expect_run("", input, CommandResult {
+    exit_code: 1,
+    stderr: """
+      (stdin):1: rejected the card for "Bella"
+      (stdin):2:   {nested_in(1)}
+      (stdin):3:   {nested_in(1)}
+      (stdin):4:   the "a" vaccination of 2027 must have happened after intake on 2026-03-14
+      (stdin):4:   {nested_in(1)}
+      (stdin):5:   the card already has an animal field, on line 2\n
+      """,
+  })
+}

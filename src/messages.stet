@@ -51,6 +51,8 @@ fn describe(problem: Problem) -> Text {
     :no_end => "the input stops before the card's \"end\" line"
     :detached =>
       "this line may belong to another card, since a blank line comes before the animal field"
+    :nested(extension_line) =>
+      "this line may be part of the extension on line {extension_line}, since it's indented further"
   }
 }
 

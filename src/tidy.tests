@@ -12,7 +12,7 @@ test "familiar fields are put first and tidied, and extensions are left alone" {
     "animal:K-1",
     "vaccination: lepto, 2025-11-02, day",
     "diet:",
-    " End",
+    "End ",
   ]
 
   expect tidied(lines) == """
