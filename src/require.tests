@@ -315,3 +315,20 @@ test "no name can add a column or a line to the report" with scenarios {
       == CommandResult { exit_code: 2, stderr: "odd:1: the name has a control character in it\n" }
   })
 }
+
+fn rex_with(vaccine: Str) -> Text {
+  "animal: Rex\nintake: 2026-03-14\nvaccination: {vaccine}, 2025-06-01, day\nend\n"
+}
+
+test "a requirement doesn't vanish into the line before it" with scenarios {
+  message = "the other name \"12\" is all digits, so two requirements may have run together"
+  expect_report("rabies, 36, 21,\rlepto, 12, 0\n", rex_with("lepto"), CommandResult {
+    exit_code: 2,
+    stderr: "rules.txt:1: {message}\n",
+  })
+
+  expect_report("# ours\nrabies, 36, 21, Rabisinlepto, 12, 0\n", rex_with("rabies"), CommandResult {
+    exit_code: 2,
+    stderr: "rules.txt:2: {message}\n",
+  })
+}
