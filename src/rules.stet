@@ -35,11 +35,22 @@ spec fn states(line: [u8], requirement: Requirement) -> Bool {
     and every name in [requirement.vaccine] + requirement.other_names { fields.is_name(name) }
 }
 
-// The list is what the file's lines say, in order, with none left out or hidden in a comment.
+// Besides the line's own MONTHS and WAIT, two of its parts could be another requirement's.
+spec fn swallows_another(line: [u8]) -> Bool {
+  text = line.utf8() else return false
+  parts = text.parts(',')
+  any at in 3..parts.size {
+    fields.trimmed(parts[at - 1]).parse_digits(10) is some(1..=120)
+      and fields.trimmed(parts[at]).parse_digits(10) is some(0..=90)
+  }
+}
+
+// The list is what the file's lines say, in order, with none left out or hidden in another line.
 spec fn lists_all(requirements: [Requirement], lines: [[u8]]) -> Bool {
   stated = lines.filter(line => not is_blank_or_comment(line))
   requirements.size == stated.size
     and every at, line in stated { states(line, requirements[at]) }
+    and every line in stated { not swallows_another(line) }
     and every line in lines { not (is_blank_or_comment(line) and goes_on_below(line)) }
 }
 
@@ -70,7 +81,7 @@ fn read_wait(part: Str) -> Wait {
 }
 
 fn read_requirement(line: [u8]) -> Requirement {
-  claim if succeeds { states(line, result) }
+  claim if succeeds { states(line, result) and not swallows_another(line) }
 
   text = line.utf8() else fail Mistake.not_utf8
   parts = text.split(',').list()

@@ -102,3 +102,46 @@ test "a name is allowed exactly when a card could give it" (start: List<u8>, end
   expect in_rules == on_card
   expect in_rules.all(each => fields.kind_of("vaccination: {each}, 2025, year") == :vaccination)
 }
+
+// Each of these will do for a vaccine or for one of its other names.
+table Name    | written: Str {
+  word        | "rabies"
+  phrase      | "Kennel Cough"
+  with_digits | "5-in-1"
+  two_numbers | "12 0"
+  signed      | "+7"
+  wide_digits | "１２"
+  numbered    | "DHPP #2"
+}
+
+type Vaccine = named(Name) | number(u8)
+data Rule { vaccine: Vaccine, months: Months, wait: Wait, others: List<Name> }
+
+fn Rule.requirement(self) -> Requirement {
+  vaccine: Text = match @vaccine {
+    :named(name) => name.written
+    :number(number) => "{number}"
+  }
+
+  Requirement {
+    vaccine,
+    months: @months,
+    wait: @wait,
+    other_names: @others.map(name => "{name.written}"),
+  }
+}
+
+fn Rule.line(self) -> Text {
+  others = @others.map(name => ", {name.written}").join("")
+  "{@requirement().vaccine}, {@months}, {@wait}{others}"
+}
+
+test "two good lines make a bad one, however they run together" (first: Rule, second: Rule) {
+  expect parse(first.line()) == [first.requirement()]
+
+  for gap in screen.line_breaks + ["", " "] {
+    for joint in ["{gap}", ",{gap}", "{gap},"] {
+      expect parse("{first.line()}{joint}{second.line()}") fails :bad_lines(_)
+    }
+  }
+}
