@@ -5,9 +5,6 @@
   two years? A dose of `2024` that lasts 18 months runs out between 2025-07 and 2026-06. Today the
   column is `-`, even on a `covered` line, since no one date is sure to be true. A range, or the
   earliest month, would help to book a booster, but isn't like the report's other dates.
-- Should a requirement's line be bad too if it has a stray line break beside a comma? Today that's
-  a space, so `rabies, 36, 21,` then a lone CR and `lepto, 12, 0` is one requirement with three
-  other names, though an editor may show two requirements.
 
 ## Rules that must always hold
 1. In a tidy card, my kennel's own fields come out exactly as they went in, and in the same order.
@@ -30,6 +27,7 @@
 14. No card passes with a blank line after its first line and before its first `animal` line.
 15. No card passes with an `animal`, `intake`, `vaccination` or `end` line that begins with more
     spaces than an extension line above it.
+16. One requirement's line never swallows another requirement.
 
 ## Other rules
 - Dates are in the Gregorian calendar, in the years 0001 to 9999. There's no year 0000.

@@ -82,6 +82,8 @@ fn describe_mistake(mistake: Mistake) -> Text {
     :not_utf8 => "this line isn't UTF-8 text"
     :too_few_parts => "expected \"VACCINE, MONTHS, WAIT\", and then any other names"
     :bad_name(why) => describe_field(why)
+    :all_digits(name) =>
+      "the other name {quoted(name)} is all digits, so two requirements may have run together"
     :bad_months(written) => "MONTHS is {quoted(written)}, but must be 1 to 120, in digits alone"
     :bad_wait(written) => "WAIT is {quoted(written)}, but must be 0 to 90, in digits alone"
     :repeated(first_line) => "this vaccine is already required, on line {first_line}"

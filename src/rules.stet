@@ -16,6 +16,7 @@ pub type Mistake =
   | not_utf8
   | too_few_parts
   | bad_name(FieldProblem)
+  | all_digits(name: Text)
   | bad_months(Text)
   | bad_wait(Text)
   | repeated(first_line: Int)
@@ -68,6 +69,13 @@ fn read_name(part: Str) -> Text {
   fields.read_vaccine(part) catch e { fail Mistake.bad_name(e) }
 }
 
+// If another requirement ran into this line, its MONTHS and WAIT would be taken for other names.
+fn read_other_name(part: Str) -> Text {
+  name = read_name(part)
+  if name.bytes.all(byte => byte.is_digit()) { fail Mistake.all_digits(name) }
+  name
+}
+
 fn read_months(part: Str) -> Months {
   digits = unicode.trim(part)
   number = digits.parse_digits(10) else fail Mistake.bad_months(digits)
@@ -91,7 +99,7 @@ fn read_requirement(line: [u8]) -> Requirement {
     vaccine: read_name(parts[0]),
     months: read_months(parts[1]),
     wait: read_wait(parts[2]),
-    other_names: parts[3..].map(part => read_name(part)),
+    other_names: parts[3..].map(part => read_other_name(part)),
   }
 }
 

@@ -93,13 +93,16 @@ test "a vaccine can't be repeated, in any case of A to Z, even from a bad line" 
   expect parse("é, 1, 1\nÉ, 1, 1\né é, 1, 1\né  é, 1, 1").size == 4
 }
 
-test "a name is allowed exactly when a card could give it" (start: List<u8>, end: Text) {
+test "another name is allowed exactly when a card could give it, unless it's all digits" (
+  start: List<u8>,
+  end: Text,
+) {
   middle = each("", " ", "\u{200b}", "\u{feff}", "\rintake:", "\u{2028}intake:", "\u{202e}")
   name = concat([start, middle, end]).filter(byte => byte is not ',' | '\n')
   line = concat(["vaccination:", name, ", 2025, year"])
   on_card: List<Text> = [fields.read_vaccination(line).vaccine] catch _ { [] }
   in_rules = parse(concat(["a, 1, 1,", name]))[0].other_names catch _ { [] }
-  expect in_rules == on_card
+  expect in_rules == on_card.filter(each => each.chars.any(c => c is not '0'..='9'))
   expect in_rules.all(each => fields.kind_of("vaccination: {each}, 2025, year") == :vaccination)
 }
 
@@ -144,4 +147,16 @@ test "two good lines make a bad one, however they run together" (first: Rule, se
       expect parse("{first.line()}{joint}{second.line()}") fails :bad_lines(_)
     }
   }
+}
+
+test "a vaccine may be all digits, but another name for it may not" {
+  digits = each("0", "007", "121", "18446744073709551617")
+  expect bad_lines_of("{digits}, 1, 1\na, 1, 1, b,\u{a0}{digits}\r, c")
+    == [(2, :all_digits(digits))]
+}
+
+test "a stray line break beside a comma is a space" {
+  line_break = each(screen.line_breaks)
+  expect parse("rabies,{line_break}36, 21{line_break},{line_break}Rabisin")
+    == [Requirement { ..rabies, other_names: ["Rabisin"] }]
 }
