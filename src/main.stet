@@ -59,7 +59,9 @@ fn read_options() -> Options {
 type OutputLost { cause: io.Error }
 
 const output_lost_exit_code = 3
+const input_path: Path = "/dev/stdin"
 const output_path: Path = "/dev/stdout"
+const messages_path: Path = "/dev/stderr"
 
 // A run exits with the highest code of all that happened in it.
 table Outcome | exit_code: u8 {
@@ -210,7 +212,9 @@ fn handle_cards(
   if splitter.finish() is some(lines) { outcome.worsen(handle_card(source, lines, required)) }
 }
 
-// A file is only read once it's known not to be the ordinary file that the output goes to.
+// An input is only read once it's known not to be an ordinary file that output or messages go to.
+claim never uses Stdin except [io.stdin, io.Reader.read_until, io.Reader.read_all]
+
 claim never uses files except [
   io.open,
   io.stat,
@@ -223,13 +227,25 @@ claim never uses files except [
 claim before io.File.reader(file, _, _) {
   last io.File.stat(checked) returned input
     and checked.handle == file.handle
-    and (input.kind is not :file or is_apart_from_output(input))
+    and is_safe_to_read(input)
 }
 
-spec fn is_apart_from_output(input: io.Stat) -> Bool {
-  last io.stat(path) returned output
-    and path.display() == output_path.display()
-    and (output?.device != input.device or output?.inode != input.inode)
+claim before io.stdin() {
+  any io.stat(path) returned found {
+    path.display() == input_path.display() and if found is some(input) { is_safe_to_read(input) }
+  }
+}
+
+spec fn is_safe_to_read(input: io.Stat) -> Bool {
+  input.kind is not :file
+    or (is_apart_from(input, output_path) and is_apart_from(input, messages_path))
+}
+
+spec fn is_apart_from(input: io.Stat, stream: Path) -> Bool {
+  any io.stat(path) returned written {
+    path.display() == stream.display()
+      and (written?.device != input.device or written?.inode != input.inode)
+  }
 }
 
 // Only an ordinary file counts. A terminal, say, can be both an input and the output.
