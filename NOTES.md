@@ -14,7 +14,7 @@
 5. A vague date is never turned into an exact day.
 6. No card goes missing: it comes out whole, or in a report has a line for every requirement, or I'm
    told which lines got it rejected.
-7. A named input or a rules file is never read while it's also the file that the output goes to.
+7. No ordinary file is read while output or messages go to it.
 8. No card passes in silence with an extension line that looks like a vaccination, by the rule in
    README.md.
 9. A warning never changes a card's verdict, or a byte of what comes out.
@@ -32,8 +32,9 @@
 ## Other rules
 - Dates are in the Gregorian calendar, in the years 0001 to 9999. There's no year 0000.
 - No date is compared with today's, so a card gets the same verdict whenever it's read.
-- The output's file is found through /dev/stdout. If looking that up fails, an ordinary file is
-  reported as unreadable. On a system that has no /dev/stdout, no input is taken for the output.
+- The standard streams' files are found through /dev/stdin, /dev/stdout and /dev/stderr. If a lookup
+  fails, the input that needed it is reported as unreadable. On a system that lacks one of those
+  names, that stream is never taken for an ordinary file.
 - A card that has no `animal` line is rejected for that, and never for its blank lines.
 - A line's indent stops at an invisible character, even a byte-order mark, unless that's at the very
   start of the input. A line that's indented too far is said to be under the least indented

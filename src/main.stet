@@ -248,21 +248,37 @@ spec fn is_apart_from(input: io.Stat, stream: Path) -> Bool {
   }
 }
 
+// An input is the file that one of the program's own streams goes to.
+type AlsoWritten { stream: messages.Stream }
+
 // Only an ordinary file counts. A terminal, say, can be both an input and the output.
-fn is_output(file: io.File) -> Bool {
-  input = file.stat()
-  input.kind is :file and io.stat(output_path) is some(output) and output.is_same_file(input)
+fn refuse_if_written(input: io.Stat) {
+  if input.kind is not :file { return }
+  if leads_to(output_path, input) { fail AlsoWritten { stream: :output } }
+  if leads_to(messages_path, input) { fail AlsoWritten { stream: :messages } }
+}
+
+fn leads_to(path: Path, file: io.Stat) -> Bool {
+  io.stat(path) is some(found) and found.is_same_file(file)
+}
+
+fn open_file(path: Path) -> io.File {
+  file = io.open(path)
+  refuse_if_written(file.stat())
+  file
+}
+
+// io.open_stdin would miss a file that's partly read already, or open for writing too.
+fn open_standard_input() -> io.Reader {
+  if io.stat(input_path) is some(input) { refuse_if_written(input) }
+  io.stdin()
 }
 
 // Reads standard input if there's no path.
 fn read_input(source: Str, path: Path?, required: report.Request?, edit outcome: Outcome) {
-  named = path else return handle_cards(source, io.stdin(), required, edit outcome)
-  file = io.open(named)
-  if is_output(file) {
-    outcome.worsen(complain(:unreadable, messages.also_the_output(source)))
-  } else {
-    handle_cards(source, file.reader(), required, edit outcome)
-  }
+  named = path else return handle_cards(source, open_standard_input(), required, edit outcome)
+  file = open_file(named)
+  handle_cards(source, file.reader(), required, edit outcome)
 }
 
 fn shown_name(path: Path) -> Text { printf.replace_control_chars(path.display()) }
@@ -274,18 +290,21 @@ fn handle_input(path: Path?, required: report.Request?) -> Outcome {
 
   source = if path is some(file) { shown_name(file) } else { "(stdin)" }
   var outcome = Outcome.valid
-  read_input(source, path, required, edit outcome) catch io.Error(e) {
-    outcome.worsen(complain(:unreadable, messages.unreadable(source, e)))
+  read_input(source, path, required, edit outcome) catch e {
+    message = match e {
+      io.Error(cause) => messages.unreadable(source, cause)
+      AlsoWritten(clash) => messages.also_written(source, clash.stream)
+      OutputLost(lost) => fail lost
+    }
+
+    outcome.worsen(complain(:unreadable, message))
   }
 
   outcome
 }
 
-type AlsoTheOutput {}
-
 fn read_rules(path: Path) -> Requirements {
-  file = io.open(path)
-  if is_output(file) { fail AlsoTheOutput {} }
+  file = open_file(path)
   rules.parse(file.reader().read_all())
 }
 
@@ -311,7 +330,7 @@ fn run() -> Outcome {
     requirements = read_rules(file.path()) catch e {
       return match e {
         io.Error(cause) => complain(:unreadable, messages.unreadable(source, cause))
-        AlsoTheOutput(_) => complain(:unreadable, messages.also_the_output(source))
+        AlsoWritten(clash) => complain(:unreadable, messages.also_written(source, clash.stream))
         rules.Refusal(why) => complain(:bad_rules, messages.explain_refusal(source, why))
       }
     }

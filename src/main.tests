@@ -136,7 +136,7 @@ test "a disk that fails is never taken for the end of a file" with scenarios {
     scenarios.write_file("long", long)
     complaint = "long: can't be read: the system reported an error\n"
     var endings = List<CommandResult>()
-    for call in 0..10 {
+    for call in 0..20 {
       scenarios.main_host().edit_disk(disk => disk.failing_calls = [call])
       endings.push_unique(run_command("long"))
     }

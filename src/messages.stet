@@ -75,7 +75,14 @@ pub fn unreadable(source: Str, cause: io.Error) -> Text {
   "{source}: can't be read: {cause.reason}"
 }
 
-pub fn also_the_output(source: Str) -> Text { "{source}: can't be read: it's also the output" }
+pub table Stream | description: Str {
+  output         | "the output"
+  messages       | "where messages go"
+}
+
+pub fn also_written(source: Str, stream: Stream) -> Text {
+  "{source}: can't be read: it's also {stream.description}"
+}
 
 fn describe_mistake(mistake: Mistake) -> Text {
   match mistake {

@@ -259,7 +259,7 @@ test "rules that require nothing or can't be read are refused" with scenarios {
 test "a disk that fails is never taken for the end of the rules" with scenarios {
   with_rules("rabies, 36, 21\n#{"-".repeat(200_000)}\nlepto, 12, 0\n", () => {
     var endings = List<CommandResult>()
-    for call in 0..10 {
+    for call in 0..20 {
       scenarios.main_host().edit_disk(disk => disk.failing_calls = [call])
       endings.push_unique(run_command("--require rules.txt", input: rex))
     }
@@ -269,6 +269,11 @@ test "a disk that fails is never taken for the end of the rules" with scenarios 
       CommandResult {
         exit_code: 2,
         stderr: "rules.txt: can't be read: the system reported an error\n",
+      },
+      // The rules were read, but there's no telling whether standard input is also the output.
+      CommandResult {
+        exit_code: 2,
+        stderr: "(stdin): can't be read: the system reported an error\n",
       },
       CommandResult { exit_code: 1, stdout: report },
     ]
