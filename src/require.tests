@@ -337,3 +337,31 @@ test "a requirement doesn't vanish into the line before it" with scenarios {
     stderr: "rules.txt:2: {message}\n",
   })
 }
+
+test "a comment after a requirement isn't taken for part of a name" with scenarios {
+  expect_report("distemper, 12, 7, DHPP # the combined shot\n", rex_with("DHPP"), CommandResult {
+    exit_code: 2,
+    stderr: "rules.txt:1: a # here must be followed by a digit, so give a comment its own line\n",
+  })
+}
+
+test "nor is the byte-order mark of a file that was joined on" with scenarios {
+  expect_report(
+    "\u{feff}lepto, 12, 0\n\u{feff}rabies, 12, 21\n",
+    rex_with("rabies"),
+    CommandResult {
+      exit_code: 2,
+      stderr: "rules.txt:2: this line has an invisible byte-order mark in it, so retype it\n",
+    },
+  )
+}
+
+test "a name may have digits, and a # before one" with scenarios {
+  rules = "\u{feff}distemper, 12, 7, 5-in-1,\rDHPP #2\r\n # a comment, 12, 0 # still one\n"
+  expect_report("{rules}8, 12, 0, DHPP #2\n", rex_with("dhpp #2"), CommandResult {
+    stdout: """
+      Rex\t2026-03-14\tdistemper\tcovered\t2025-06-01
+      Rex\t2026-03-14\t8\tcovered\t2025-06-01\n
+      """,
+  })
+}
