@@ -160,3 +160,40 @@ test "a stray line break beside a comma is a space" {
   expect parse("rabies,{line_break}36, 21{line_break},{line_break}Rabisin")
     == [Requirement { ..rabies, other_names: ["Rabisin"] }]
 }
+
+fn inserted(chars: [Char], at: Int, extra: Str) -> Text {
+  var pieces = chars.map(c => "{c}")
+  pieces.insert(at, extra)
+  pieces.join("")
+}
+
+test "a remark anywhere in a good line makes it bad, and never joins a name" (
+  rule: Rule,
+  remark: Text,
+) {
+  line = rule.line().char_list()
+  start = each(" #", "# ", "##2", " #2#", "#２", "#\u{200b}2", ",\r#")
+  rest = remark.replace("\n", " ").trim_start_chars(ascii_set("0123456789"))
+  for at in 1..=line.size {
+    if line.get(at) is none | some(',' | ' ') {
+      expect bad_lines_of(inserted(line, at, start + rest)).map(bad => bad.0) == [1]
+    }
+  }
+}
+
+test "a byte-order mark anywhere in a good file makes its line bad, or changes nothing" (
+  rule: Rule,
+) {
+  file = "{rule.line()}\n # ours\n other, 1, 1\r\n"
+  chars = file.char_list()
+  for at in 0..=chars.size {
+    marked = inserted(chars, at, "\u{feff}")
+    number = chars[..at].count(c => c == '\n') + 1
+    is_in_comment = number == 2 and not chars[at..].has('#')
+    if at == 0 or is_in_comment {
+      expect parse(marked) == parse(file)
+    } else {
+      expect bad_lines_of(marked).map(bad => bad.0) == [number]
+    }
+  }
+}
