@@ -43,8 +43,10 @@
 - In the rule for warnings, a space is any of Unicode's white space, in UTF-8. An invisible
   character, such as a zero-width space, isn't one, either beside the precision or before `x-`.
 - In a rules file, a space is the same as in that rule, and only LF ends a line. A comment needn't
-  be UTF-8. A byte-order mark is only dropped at the very start of the file.
-- A bad line in a rules file gets one message, even if it has several mistakes.
+  be UTF-8. A byte-order mark is only dropped at the very start of the file, so a later line that
+  begins with one is neither blank nor a comment, and is bad.
+- A bad line in a rules file gets one message, even if it has several mistakes. If the line is
+  UTF-8, a byte-order mark is named before any other, and then a `#`.
 - A line that repeats an earlier line's VACCINE is bad even if that line has a mistake of its own.
 - After a comment's stray line break, even another `#`, an invisible character or a byte that isn't
   UTF-8 makes the line bad. What follows the break isn't read, so a later line can't repeat it.

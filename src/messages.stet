@@ -87,6 +87,8 @@ pub fn also_written(source: Str, stream: Stream) -> Text {
 fn describe_mistake(mistake: Mistake) -> Text {
   match mistake {
     :not_utf8 => "this line isn't UTF-8 text"
+    :stray_byte_order_mark => "this line has an invisible byte-order mark in it, so retype it"
+    :stray_hash => "a # here must be followed by a digit, so give a comment its own line"
     :too_few_parts => "expected \"VACCINE, MONTHS, WAIT\", and then any other names"
     :bad_name(why) => describe_field(why)
     :all_digits(name) =>

@@ -14,6 +14,8 @@ pub type Requirements = List<Requirement> where not it.is_empty()
 
 pub type Mistake =
   | not_utf8
+  | stray_byte_order_mark
+  | stray_hash
   | too_few_parts
   | bad_name(FieldProblem)
   | all_digits(name: Text)
@@ -88,10 +90,22 @@ fn read_wait(part: Str) -> Wait {
   Wait.of(number) else fail Mistake.bad_wait(digits)
 }
 
+// A # may number a dose, as in "DHPP #2". Any other was probably meant to start a comment.
+fn has_stray_hash(line: [u8]) -> Bool {
+  for at, byte in line {
+    if byte == '#' and line.get(at + 1) is not some('0'..='9') { return true }
+  }
+
+  false
+}
+
 fn read_requirement(line: [u8]) -> Requirement {
   claim if succeeds { states(line, result) and not swallows_another(line) }
 
   text = line.utf8() else fail Mistake.not_utf8
+  if text.contains(byte_order_mark) { fail Mistake.stray_byte_order_mark }
+  if has_stray_hash(line) { fail Mistake.stray_hash }
+
   parts = text.split(',').list()
   if parts.size < 3 { fail Mistake.too_few_parts }
 

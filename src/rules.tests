@@ -63,7 +63,7 @@ test "a file needs a requirement" {
 }
 
 test "the months and the wait are in range, and in digits alone" {
-  odd = each("", "+1", "-0", "1.0", "1 2", "1_0", "0x1", "１", "7 # days", "18446744073709551617")
+  odd = each("", "+1", "-0", "1.0", "1 2", "1_0", "0x1", "１", "7 #1", "18446744073709551617")
   for months in ["0", "121", odd] {
     expect bad_lines_of("rabies, {months}, 21") == [(1, :bad_months(months))]
   }
@@ -93,7 +93,13 @@ test "a vaccine can't be repeated, in any case of A to Z, even from a bad line" 
   expect parse("é, 1, 1\nÉ, 1, 1\né é, 1, 1\né  é, 1, 1").size == 4
 }
 
-test "another name is allowed exactly when a card could give it, unless it's all digits" (
+fn is_misleading(name: Str) -> Bool {
+  name.chars.all(c => c is '0'..='9')
+    or name.chars.has('\u{feff}')
+    or name.count("#") > "0123456789".chars.map(digit => name.count("#{digit}")).sum()
+}
+
+test "another name is allowed exactly when a card could give it, unless it's misleading" (
   start: List<u8>,
   end: Text,
 ) {
@@ -102,7 +108,7 @@ test "another name is allowed exactly when a card could give it, unless it's all
   line = concat(["vaccination:", name, ", 2025, year"])
   on_card: List<Text> = [fields.read_vaccination(line).vaccine] catch _ { [] }
   in_rules = parse(concat(["a, 1, 1,", name]))[0].other_names catch _ { [] }
-  expect in_rules == on_card.filter(each => each.chars.any(c => c is not '0'..='9'))
+  expect in_rules == on_card.filter(each => not is_misleading(each))
   expect in_rules.all(each => fields.kind_of("vaccination: {each}, 2025, year") == :vaccination)
 }
 
@@ -195,5 +201,16 @@ test "a byte-order mark anywhere in a good file makes its line bad, or changes n
     } else {
       expect bad_lines_of(marked).map(bad => bad.0) == [number]
     }
+  }
+}
+
+test "a stray # or byte-order mark is named, and not the part that it spoils" {
+  for line in ["a, 7 # days, 21", "a, 12, 7 # days", "a #", "a, 1, 1, b #\r"] {
+    expect bad_lines_of(line) == [(1, :stray_hash)]
+  }
+
+  for line in ["", "# theirs", "a, 1, 1"] {
+    expect bad_lines_of("b, 1, 1\n\u{feff}{line}") == [(2, :stray_byte_order_mark)]
+    expect bad_lines_of("\u{feff}\u{feff}{line}") == [(1, :stray_byte_order_mark)]
   }
 }
