@@ -98,6 +98,16 @@ expect_exit 1 late
 expect_count 200000 'after intake' err
 [ ! -s out ]
 
+# So is each one that's indented under an extension.
+{ echo 'mother:'; sed 's/^vaccination/ &/' large; } > nested
+expect_exit 1 nested
+expect_count 200000 'part of the extension on line 1,' err
+
+# A blank line is found however far above the animal it is.
+{ printf 'meds: insulin\n\n'; sed -e 1d -e '/^end$/,$d' large; printf 'animal: K-1\nend\n'; } > apart
+expect_exit 1 apart
+expect_count 1 '^apart:1: .*another card' err
+
 # With their names misspelled, each gets a warning instead.
 sed 's/^vaccination/vacination/' late > misspelled
 expect_exit 0 misspelled
@@ -121,6 +131,11 @@ cat rules rules > twice
 expect_exit 2 --require twice covered
 expect_count 200000 '^twice:[0-9]*: .*already required' err
 [ ! -s out ]
+
+# With lone CRs for line endings, they're all one bad line.
+sed 's/$/,/' rules | tr '\n' '\r' > joined
+expect_exit 2 --require joined covered
+expect_count 1 '^joined:1: .*run together' err
 
 # A comment's line break is found however many spaces follow it.
 { printf 'all, 12, 0\n#\r'; head -c 20000000 /dev/zero | tr '\0' '\r'; } > spaced
