@@ -1,10 +1,7 @@
 # Notes
 
 ## Open questions about the spec
-- What should `--until` show for a dose that's known only to the year, and may run out in either of
-  two years? A dose of `2024` that lasts 18 months runs out between 2025-07 and 2026-06. Today the
-  column is `-`, even on a `covered` line, since no one date is sure to be true. A range, or the
-  earliest month, would help to book a booster, but isn't like the report's other dates.
+None.
 
 ## Rules that must always hold
 1. In a tidy card, my kennel's own fields come out exactly as they went in, and in the same order.
