@@ -104,7 +104,11 @@ expect_exit 1 nested
 expect_count 200000 'part of the extension on line 1,' err
 
 # A blank line is found however far above the animal it is.
-{ printf 'meds: insulin\n\n'; sed -e 1d -e '/^end$/,$d' large; printf 'animal: K-1\nend\n'; } > apart
+{
+  printf 'meds: insulin\n\n'
+  sed -e 1d -e '/^end$/,$d' large
+  printf 'animal: K-1\nend\n'
+} > apart
 expect_exit 1 apart
 expect_count 1 '^apart:1: .*another card' err
 
