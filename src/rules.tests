@@ -124,7 +124,8 @@ table Name    | written: Str {
 }
 
 type Vaccine = named(Name) | number(u8)
-data Rule { vaccine: Vaccine, months: Months, wait: Wait, others: List<Name> }
+type FewNames = List<Name> where it.size <= 5
+data Rule { vaccine: Vaccine, months: Months, wait: Wait, others: FewNames }
 
 fn Rule.requirement(self) -> Requirement {
   vaccine: Text = match @vaccine {
