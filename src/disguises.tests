@@ -53,12 +53,11 @@ fn card_with(third_line: [u8]) -> List<List<u8>> {
   [copy "animal: Rex".bytes, copy "intake: 2026-03-14".bytes, third_line, copy "end".bytes]
 }
 
-fn check(lines: [List<u8>]) -> cards.Card {
-  cards.check(List.filled_by(lines.size, at => cards.Line(at + 1, lines[at])))
-}
-
 fn lines_blamed(lines: [List<u8>]) -> List<Int> {
-  _ = check(lines) catch rejection { return rejection.faults.map(fault => fault.line) }
+  _ = cards.check(cards.numbered(lines)) catch rejection {
+    return rejection.faults.map(fault => fault.line)
+  }
+
   []
 }
 
@@ -77,7 +76,7 @@ test "that holds for every invisible character, anywhere in a name" {
 
 test "a kennel's own field keeps its invisible characters" (own: OwnName, disguise: Disguise) {
   line = disguise.field(own.written, " vaccination: rabies, 2027, year")
-  expect check(card_with(line)).extensions == [line]
+  expect cards.check(cards.numbered(card_with(line))).extensions == [line]
 }
 
 const good_card: List<Text> = [
@@ -108,7 +107,7 @@ test "a kennel's own field keeps its line breaks" (own: OwnName, disguise: Disgu
   for line_break in screen.line_breaks {
     rest = disguise.field(own.written, " fish")
     line = concat(["note: see", line_break, "intake", line_break, rest, line_break])
-    expect check(card_with(line)).extensions == [line]
+    expect cards.check(cards.numbered(card_with(line))).extensions == [line]
   }
 }
 

@@ -1,7 +1,5 @@
-fn explained(lines: [[u8]]) -> Text {
-  var numbered = List<cards.Line>()
-  for index, line in lines { numbered.push(cards.Line(index + 1, line)) }
-  _ = cards.check(numbered) catch rejection { return explain("in", rejection) }
+fn explained(lines: [List<u8>]) -> Text {
+  _ = cards.check(cards.numbered(lines)) catch rejection { return explain("in", rejection) }
   "accepted"
 }
 
@@ -63,12 +61,12 @@ test "a card can't send escape codes to the terminal through a message" {
 test "nor through any other part of a field" (text: Text) {
   hostile = "\u{1b}\n\u{202e}{text}"
   message = explained([
-    "animal: {each(text, hostile)}",
-    "intake: {hostile}",
-    "vaccination: {hostile}, 2025, year",
-    "vaccination: rabies, {hostile}, year",
-    "vaccination: rabies, 2025, {hostile}",
-    "{hostile}",
+    "animal: {each(text, hostile)}".bytes,
+    "intake: {hostile}".bytes,
+    "vaccination: {hostile}, 2025, year".bytes,
+    "vaccination: rabies, {hostile}, year".bytes,
+    "vaccination: rabies, 2025, {hostile}".bytes,
+    "{hostile}".bytes,
   ])
 
   for line in message.split('\n') {

@@ -1,7 +1,7 @@
 fn report_on(vaccinations: [Text], rules_file: Str) -> Report {
   middle = vaccinations.map(each => "vaccination: {each}\n").join("")
   text = "animal: K-1 Rex\nintake: 2026-03-14\n{middle}end"
-  card = cards.check(text.lines().map(line => cards.Line(1, copy line.bytes)))
+  card = cards.check(cards.numbered(text.lines().map(line => copy line.bytes)))
   write(card, Request { requirements: rules.parse(rules_file), shows_expiry: false })
 }
 

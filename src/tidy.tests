@@ -1,9 +1,5 @@
-fn tidied(lines: [Str]) -> List<u8> {
-  write(cards.check(lines.map(line => cards.Line(1, copy line.bytes))))
-}
-
 test "familiar fields are put first and tidied, and extensions are left alone" {
-  lines: [Str] = [
+  lines: [List<u8>] = [
     "  Zone :\tB  ",
     "VACCINATION:rabies,2026,Year",
     "Intake :  2026-03-14\r",
@@ -15,7 +11,7 @@ test "familiar fields are put first and tidied, and extensions are left alone" {
     "End ",
   ]
 
-  expect tidied(lines) == """
+  expect write(cards.check(cards.numbered(lines))) == """
     animal: K-1
     intake: 2026-03-14
     vaccination: rabies, 2026, year
