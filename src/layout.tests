@@ -1,14 +1,7 @@
 // A line is never counted for an animal if the card's layout shows that it may not be its own.
 // These tests run the real main, on a simulated machine.
-import server/scenarios { CommandResult, run_command }
-import ./main as program
-
-fn expect_run(arguments: Str, input: [u8], ending: CommandResult) {
-  files: [(Str, [u8])] = [("rules.txt", "rabies, 12, 21\n")]
-  scenarios.run(program.main, autostart: false, files: files, () => {
-    expect run_command(arguments, input: input) == ending
-  })
-}
+import server/scenarios { CommandResult }
+import ./command { expect_plain_run, expect_runs }
 
 const detached =
   "this line may belong to another card, since a blank line comes before the animal field"
@@ -25,7 +18,7 @@ test "a dose below a card's end doesn't go to the next animal" with scenarios {
     intake: 2026-03-14
     end\n
     """
-  expect_run("--require rules.txt", input, CommandResult {
+  expect_runs(["--require rules.txt"], "rabies, 12, 21\n", input, CommandResult {
     exit_code: 1,
     stdout: "Rex\t2026-03-14\trabies\tcovered\t2025-06-01\n",
     stderr: "(stdin):5: rejected the card for \"Tib\"\n(stdin):5:   {detached}\n",
@@ -33,7 +26,7 @@ test "a dose below a card's end doesn't go to the next animal" with scenarios {
 }
 
 test "a card with a detached first line has its other faults reported too" with scenarios {
-  expect_run("", "\nmeds: insulin\nhello\n \r\ndiet: fish\n\nanimal: Tib\n\n", CommandResult {
+  expect_plain_run("\nmeds: insulin\nhello\n \r\ndiet: fish\n\nanimal: Tib\n\n", CommandResult {
     exit_code: 1,
     stderr: """
       (stdin):2: rejected the card for "Tib"
@@ -46,7 +39,7 @@ test "a card with a detached first line has its other faults reported too" with 
 }
 
 test "a card with no animal isn't blamed for a blank line" with scenarios {
-  expect_run("", "diet: fish\n\nintake: 2026-03-14\nend\n", CommandResult {
+  expect_plain_run("diet: fish\n\nintake: 2026-03-14\nend\n", CommandResult {
     exit_code: 1,
     stderr: "(stdin):1: rejected a card\n(stdin):1:   the card has no animal field\n",
   })
@@ -65,7 +58,7 @@ test "a puppy doesn't get its mother's dose" with scenarios {
       vaccination: rabies, 2025-06-01, day
     end\n
     """
-  expect_run("--require rules.txt", input, CommandResult {
+  expect_runs(["--require rules.txt"], "rabies, 12, 21\n", input, CommandResult {
     exit_code: 1,
     stderr: "(stdin):1: rejected the card for \"Pup\"\n(stdin):5:   {nested_in(3)}\n",
   })
@@ -94,7 +87,7 @@ test "a wrapped note's end closes and rejects its card, and other indenting pass
     diet: dry
     end\n
     """
-  expect_run("", input, CommandResult {
+  expect_plain_run(input, CommandResult {
     exit_code: 1,
     stdout: """
       animal: Tib
@@ -123,7 +116,7 @@ test "a wrapped note's end closes and rejects its card, and other indenting pass
 test "a nested line is still read, so its other faults are reported too" with scenarios {
   input =
     "mother:\n animal: Bella\n intake: 2026-03-14\n vaccination: a, 2027, year\nanimal: Pup\nend"
-  expect_run("", input, CommandResult {
+  expect_plain_run(input, CommandResult {
     exit_code: 1,
     stderr: """
       (stdin):1: rejected the card for "Bella"

@@ -1,5 +1,6 @@
 // These tests run the real main on a simulated machine.
 import server/scenarios { CommandResult, run_command, start_command }
+import ./command { expect_plain_run, with_files }
 
 const rex =
   "animal: Rex\nintake: 2026-03-14\nvaccination: rabies, 2026-03, month\ndiet: fish\nend\n\n"
@@ -8,66 +9,56 @@ const tib = "animal: Tib\nintake: 2026-01-01\nend\n\n"
 const late = "animal: Bo\nintake: 2026-03-14\n\nvaccination: rabies, 2027, year\nend\n"
 const too_late = "the \"rabies\" vaccination of 2027 must have happened after intake on 2026-03-14"
 
-fn with_tool(scene: fn()) {
-  files: [(Str, [u8])] = [
-    ("rex", rex),
-    ("late", late),
-    ("cut", "animal: Cy\nintake: 2026-01-01\n"),
-    ("folder/tib", tib),
-  ]
-  scenarios.run(main, autostart: false, files: files, scene)
-}
+const card_files: [(Str, [u8])] = [
+  ("rex", rex),
+  ("late", late),
+  ("cut", "animal: Cy\nintake: 2026-01-01\n"),
+  ("folder/tib", tib),
+]
 
 test "valid cards are written in order" with scenarios {
-  with_tool(() => {
-    expect run_command("", input: rex + tib) == CommandResult { stdout: rex + tib }
-    expect run_command("", input: tib.trim()) == CommandResult { stdout: tib }
-    expect run_command("", input: "") == CommandResult {}
-    expect run_command("", input: "\n \n") == CommandResult {}
-  })
+  expect_plain_run(rex + tib, CommandResult { stdout: rex + tib })
+  expect_plain_run(tib.trim(), CommandResult { stdout: tib })
+  expect_plain_run("", CommandResult {})
+  expect_plain_run("\n \n", CommandResult {})
 }
 
 test "a rejected card doesn't hold up the others, and a blank line doesn't split it"
     with scenarios {
-  with_tool(() => {
-    expect run_command("", input: rex + late + tib) == CommandResult {
-      exit_code: 1,
-      stdout: rex + tib,
-      stderr: "(stdin):7: rejected the card for \"Bo\"\n(stdin):10:   {too_late}\n",
-    }
+  expect_plain_run(rex + late + tib, CommandResult {
+    exit_code: 1,
+    stdout: rex + tib,
+    stderr: "(stdin):7: rejected the card for \"Bo\"\n(stdin):10:   {too_late}\n",
   })
 }
 
 test "cards with no end between them aren't merged" with scenarios {
-  with_tool(() => {
-    expect run_command("", input: rex.replace("end\n", "") + tib) == CommandResult {
-      exit_code: 1,
-      stderr: """
-        (stdin):1: rejected the card for "Rex"
-        (stdin):6:   the card already has an animal field, on line 1
-        (stdin):7:   the card already has an intake field, on line 2\n
-        """,
-    }
+  expect_plain_run(rex.replace("end\n", "") + tib, CommandResult {
+    exit_code: 1,
+    stderr: """
+      (stdin):1: rejected the card for "Rex"
+      (stdin):6:   the card already has an animal field, on line 1
+      (stdin):7:   the card already has an intake field, on line 2\n
+      """,
   })
 }
 
 test "an extension keeps its CR, but not the input's byte-order mark" with scenarios {
-  with_tool(() => {
-    input = "\u{feff}diet: fish\r\nanimal: Tib\r\nintake: 2026-01-01\r\nend\r\n"
-    expect run_command("", input: input)
-      == CommandResult { stdout: "animal: Tib\nintake: 2026-01-01\ndiet: fish\r\nend\n\n" }
+  input = "\u{feff}diet: fish\r\nanimal: Tib\r\nintake: 2026-01-01\r\nend\r\n"
+  expect_plain_run(input, CommandResult {
+    stdout: "animal: Tib\nintake: 2026-01-01\ndiet: fish\r\nend\n\n",
   })
 }
 
 test "files and standard input are read in the order given" with scenarios {
-  with_tool(() => {
+  with_files(card_files, () => {
     expect run_command("rex - rex", input: tib) == CommandResult { stdout: rex + tib + rex }
     expect run_command("- -", input: tib) == CommandResult { stdout: tib }
   })
 }
 
 test "each file has its own line numbers, and a card can't run on into the next" with scenarios {
-  with_tool(() => {
+  with_files(card_files, () => {
     expect run_command("cut late rex") == CommandResult {
       exit_code: 1,
       stdout: rex,
@@ -82,7 +73,7 @@ test "each file has its own line numbers, and a card can't run on into the next"
 }
 
 test "an unreadable file is reported, and the rest are still read" with scenarios {
-  with_tool(() => {
+  with_files(card_files, () => {
     expect run_command("nowhere late rex") == CommandResult {
       exit_code: 2,
       stdout: rex,
@@ -98,7 +89,7 @@ test "an unreadable file is reported, and the rest are still read" with scenario
 }
 
 test "lost output ends the run with 3" with scenarios {
-  with_tool(() => {
+  with_files(card_files, () => {
     process = start_command("rex rex")
     process.close_output()
     expect process.wait_for_exit(1m) == 3
@@ -106,7 +97,7 @@ test "lost output ends the run with 3" with scenarios {
 }
 
 test "the help shows a card, and a wrong option is refused" with scenarios {
-  with_tool(() => {
+  with_files([], () => {
     expect run_command("--help").stdout.contains("vaccination: distemper, 2025-06, month")
     expect run_command("--help").exit_code == 0
     expect run_command("--fast")
@@ -115,7 +106,7 @@ test "the help shows a card, and a wrong option is refused" with scenarios {
 }
 
 test "input may arrive a byte at a time, and a card comes out as soon as it ends" with scenarios {
-  with_tool(() => {
+  with_files([], () => {
     card = "animal: Zoë\nintake: 2026-01-01\ndiet: fish\r\nend\n"
     process = start_command("")
     for byte in "\u{feff}{card}".bytes {
@@ -131,7 +122,7 @@ test "input may arrive a byte at a time, and a card comes out as soon as it ends
 }
 
 test "a disk that fails is never taken for the end of a file" with scenarios {
-  with_tool(() => {
+  with_files([], () => {
     long = tib + rex.replace("fish", "fish".repeat(50_000))  // This takes several reads.
     scenarios.write_file("long", long)
     complaint = "long: can't be read: the system reported an error\n"
@@ -152,7 +143,7 @@ test "a disk that fails is never taken for the end of a file" with scenarios {
 }
 
 test "a zero-width space in its name doesn't get a late vaccination through" with scenarios {
-  with_tool(() => {
+  with_files([], () => {
     ending = run_command("", input: late.replace("vaccination", "\u{200b}vaccination") + tib)
     expect (ending.exit_code, ending.stdout) == (1, tib)
     expect ending.stderr.contains("(stdin):4: ")
@@ -160,7 +151,7 @@ test "a zero-width space in its name doesn't get a late vaccination through" wit
 }
 
 test "a lone CR before a late vaccination doesn't get it through" with scenarios {
-  with_tool(() => {
+  with_files([], () => {
     start = each("animal: Bo\ndiet: fish", "animal:")
     card = "intake: 2026-03-14\n{start}\rvaccination: rabies, 2027, year\nend\n"
     ending = run_command("", input: card + tib)
@@ -170,11 +161,9 @@ test "a lone CR before a late vaccination doesn't get it through" with scenarios
 }
 
 test "a card whose animal is just a zero-width space is rejected" with scenarios {
-  with_tool(() => {
-    expect run_command("", input: tib.replace("Tib", "\u{200b}")) == CommandResult {
-      exit_code: 1,
-      stderr: "(stdin):1: rejected a card\n(stdin):1:   the animal's identity is blank\n",
-    }
+  expect_plain_run(tib.replace("Tib", "\u{200b}"), CommandResult {
+    exit_code: 1,
+    stderr: "(stdin):1: rejected a card\n(stdin):1:   the animal's identity is blank\n",
   })
 }
 
@@ -185,26 +174,21 @@ fn warning_at(place: Str) -> Text {
 const card_start = "animal: K-1 Rex\nintake: 2026-03-14\n"
 
 test "a misspelled vaccination is copied with a warning" with scenarios {
-  with_tool(() => {
-    card = "{card_start}vacination: rabies, 2027-01-01, day\nend\n"
-    expect run_command("", input: card)
-      == CommandResult { stdout: "{card}\n", stderr: warning_at("(stdin):3") }
-  })
+  card = "{card_start}vacination: rabies, 2027-01-01, day\nend\n"
+  expect_plain_run(card, CommandResult { stdout: "{card}\n", stderr: warning_at("(stdin):3") })
 }
 
 test "a warning has the line's number in the input, and the line keeps its CR" with scenarios {
-  with_tool(() => {
-    line = "Vaccination rabies: 2025-04 ,  MONTH \r\n"
-    card = "animal: K-1 Rex\r\n{line}intake: 2026-03-14\r\nvaccination: DHPP,2025,year\r\nend\r\n"
-    expect run_command("", input: card) == CommandResult {
-      stdout: "{card_start}vaccination: DHPP, 2025, year\n{line}end\n\n",
-      stderr: warning_at("(stdin):2"),
-    }
+  line = "Vaccination rabies: 2025-04 ,  MONTH \r\n"
+  card = "animal: K-1 Rex\r\n{line}intake: 2026-03-14\r\nvaccination: DHPP,2025,year\r\nend\r\n"
+  expect_plain_run(card, CommandResult {
+    stdout: "{card_start}vaccination: DHPP, 2025, year\n{line}end\n\n",
+    stderr: warning_at("(stdin):2"),
   })
 }
 
 test "a warning names the file" with scenarios {
-  with_tool(() => {
+  with_files([], () => {
     card = "{card_start}diet: no chicken, twice a day\nv\u{430}ccination: rabies, 2027,year\nend\n"
     scenarios.write_file("in.txt", card)
     expect run_command("in.txt")
@@ -213,36 +197,30 @@ test "a warning names the file" with scenarios {
 }
 
 test "there's no warning for an x- name, or without a comma and a precision" with scenarios {
-  with_tool(() => {
-    own = " X-worming: Drontal, 2026-04, month\nwalks: day\nvacination: rabies, 2027-01-01\n"
-    card = "{card_start}{own}end\n"
-    expect run_command("", input: card) == CommandResult { stdout: "{card}\n" }
-  })
+  own = " X-worming: Drontal, 2026-04, month\nwalks: day\nvacination: rabies, 2027-01-01\n"
+  card = "{card_start}{own}end\n"
+  expect_plain_run(card, CommandResult { stdout: "{card}\n" })
 }
 
 test "a rejected card gets no warning" with scenarios {
-  with_tool(() => {
-    mole = "animal: K-2 Mole\nintake: 2026-03\nvaccine: rabies, 2025, year\nend\n"
-    expect run_command("", input: "{mole}{card_start}end\n") == CommandResult {
-      exit_code: 1,
-      stdout: "{card_start}end\n\n",
-      stderr: """
-        (stdin):1: rejected the card for "K-2 Mole"
-        (stdin):2:   the intake date "2026-03" has less detail than day precision (YYYY-MM-DD)\n
-        """,
-    }
+  mole = "animal: K-2 Mole\nintake: 2026-03\nvaccine: rabies, 2025, year\nend\n"
+  expect_plain_run("{mole}{card_start}end\n", CommandResult {
+    exit_code: 1,
+    stdout: "{card_start}end\n\n",
+    stderr: """
+      (stdin):1: rejected the card for "K-2 Mole"
+      (stdin):2:   the intake date "2026-03" has less detail than day precision (YYYY-MM-DD)\n
+      """,
   })
 }
 
 test "a hidden vaccination that would pass is rejected, and not just warned of" with scenarios {
-  with_tool(() => {
-    card = "{card_start}vaccination\u{200b}: rabies, 2025-01-01, day\nend\n"
-    expect run_command("", input: card) == CommandResult {
-      exit_code: 1,
-      stderr: """
-        (stdin):1: rejected the card for "K-1 Rex"
-        (stdin):3:   an invisible character or a stray line break hides a field here, so retype it\n
-        """,
-    }
+  card = "{card_start}vaccination\u{200b}: rabies, 2025-01-01, day\nend\n"
+  expect_plain_run(card, CommandResult {
+    exit_code: 1,
+    stderr: """
+      (stdin):1: rejected the card for "K-1 Rex"
+      (stdin):3:   an invisible character or a stray line break hides a field here, so retype it\n
+      """,
   })
 }

@@ -1,18 +1,7 @@
 // These tests run the real main with --require, on a simulated machine.
 import server/scenarios { CommandResult, run_command, start_command }
-import ./main as program
-
-fn with_rules(rules: [u8], scene: fn()) {
-  scenarios.run(program.main, autostart: false, files: [("rules.txt", rules)], scene)
-}
-
-fn expect_report(rules: [u8], input: Str, ending: CommandResult) {
-  with_rules(rules, () => {
-    scenarios.write_file("in.txt", input)
-    expect run_command("--require rules.txt", input: input) == ending
-    expect run_command("--require rules.txt in.txt") == ending
-  })
-}
+import ./command { expect_runs, with_require, with_rules }
+import ./samples { twice_vaccinated, vaccinated_with, vaguely_vaccinated }
 
 test "a covered animal has a line for each requirement" with scenarios {
   rules = """
@@ -29,7 +18,7 @@ test "a covered animal has a line for each requirement" with scenarios {
     diet: no chicken
     end\n
     """
-  expect_report(rules, input, CommandResult {
+  expect_runs(with_require, rules, input, CommandResult {
     stdout: """
       K-1 Rex\t2026-03-14\trabies\tcovered\t2024
       K-1 Rex\t2026-03-14\tdistemper\tcovered\t2025-06
@@ -61,7 +50,7 @@ test "an exact day gets each verdict, and both ends of the protection count" wit
     intake: 2026-03-14
     end\n
     """
-  expect_report(rules, input, CommandResult {
+  expect_runs(with_require, rules, input, CommandResult {
     exit_code: 1,
     stdout: """
       A\t2026-03-14\trabies\tcovered\t2025-03-14
@@ -92,7 +81,7 @@ test "a vague date may be unsure" with scenarios {
     vaccination: lepto, 2024, year
     end\n
     """
-  expect_report(rules, input, CommandResult {
+  expect_runs(with_require, rules, input, CommandResult {
     exit_code: 1,
     stdout: """
       A\t2026-03-14\trabies\tunsure\t2025-03
@@ -125,7 +114,7 @@ test "protection runs to the end of a short month, and past the year 9999" with 
     vaccination: kennel cough, 9999-12, month
     end\n
     """
-  expect_report(rules, input, CommandResult {
+  expect_runs(with_require, rules, input, CommandResult {
     exit_code: 1,
     stdout: """
       A\t2026-02-28\tKennel Cough\tcovered\t2025-08-31
@@ -162,7 +151,7 @@ test "the best and latest dose decides" with scenarios {
     vaccination: rabies, 2023, year
     end\n
     """
-  expect_report(rules, input, CommandResult {
+  expect_runs(with_require, rules, input, CommandResult {
     exit_code: 1,
     stdout: """
       A\t2026-03-14\trabies\tcovered\t2025-02
@@ -198,16 +187,9 @@ test "cards are rejected and warned about as usual, and an extension is never a 
   })
 }
 
-const twice_vaccinated = """
-  animal: K-1 Rex
-  intake: 2026-03-14
-  vaccination: Rabies, 2023-03-14, day
-  vaccination: dhpp, 2025-11-02, day
-  end\n
-  """
-
 test "a comment can't hide a requirement, but may end in CR LF" with scenarios {
-  expect_report(
+  expect_runs(
+    with_require,
     "rabies, 36, 21\n# added in March\rparvovirus, 12, 7\n",
     twice_vaccinated,
     CommandResult {
@@ -216,26 +198,30 @@ test "a comment can't hide a requirement, but may end in CR LF" with scenarios {
     },
   )
 
-  expect_report(
+  expect_runs(
+    with_require,
     "# ours\r\nrabies, 36, 21\r\n# added in March\r \r\n",
     twice_vaccinated,
     CommandResult { stdout: "K-1 Rex\t2026-03-14\trabies\tcovered\t2023-03-14\n" },
   )
 }
 
-const rex = "animal: K-1 Rex\nintake: 2026-03-14\nvaccination: rabies, 2025, year\nend\n"
-
 test "every bad line of the rules is reported, and no card is read" with scenarios {
-  expect_report("rabies, 36, 21\nlepto, 0, 7\nRABIES, 12, 0\n", rex, CommandResult {
-    exit_code: 2,
-    stderr: """
-      rules.txt:2: MONTHS is "0", but must be 1 to 120, in digits alone
-      rules.txt:3: this vaccine is already required, on line 1\n
-      """,
-  })
+  expect_runs(
+    with_require,
+    "rabies, 36, 21\nlepto, 0, 7\nRABIES, 12, 0\n",
+    vaguely_vaccinated,
+    CommandResult {
+      exit_code: 2,
+      stderr: """
+        rules.txt:2: MONTHS is "0", but must be 1 to 120, in digits alone
+        rules.txt:3: this vaccine is already required, on line 1\n
+        """,
+    },
+  )
 
   rules = concat(["a, 1\n, 1, 1\nb, 1, 1, \u{1b}\nc, 1, \u{1b}[2J\n", [u8(0xe9)], ", 1, 1"])
-  expect_report(rules, "not a card", CommandResult {
+  expect_runs(with_require, rules, "not a card", CommandResult {
     exit_code: 2,
     stderr: """
       rules.txt:1: expected "VACCINE, MONTHS, WAIT", and then any other names
@@ -251,7 +237,7 @@ test "rules that require nothing or can't be read are refused" with scenarios {
   with_rules("# nothing yet\n\n", () => {
     expect run_command("--require rules.txt", input: "animal: K-1 Rex\nintake: 2026-03-14\nend\n")
       == CommandResult { exit_code: 2, stderr: "rules.txt: there's no requirement in it\n" }
-    expect run_command("--require nowhere", input: rex)
+    expect run_command("--require nowhere", input: vaguely_vaccinated)
       == CommandResult { exit_code: 2, stderr: "nowhere: can't be read: no such file or folder\n" }
   })
 }
@@ -261,7 +247,7 @@ test "a disk that fails is never taken for the end of the rules" with scenarios 
     var endings = List<CommandResult>()
     for call in 0..20 {
       scenarios.main_host().edit_disk(disk => disk.failing_calls = [call])
-      endings.push_unique(run_command("--require rules.txt", input: rex))
+      endings.push_unique(run_command("--require rules.txt", input: vaguely_vaccinated))
     }
 
     report = "K-1 Rex\t2026-03-14\trabies\tcovered\t2025\nK-1 Rex\t2026-03-14\tlepto\tmissing\t-\n"
@@ -282,12 +268,13 @@ test "a disk that fails is never taken for the end of the rules" with scenarios 
 
 test "an unreadable input and lost output outrank a verdict" with scenarios {
   with_rules("lepto, 12, 0", () => {
-    scenarios.write_file("rex", rex)
-    expect run_command("rex nowhere --require rules.txt -", input: rex) == CommandResult {
-      exit_code: 2,
-      stdout: "K-1 Rex\t2026-03-14\tlepto\tmissing\t-\n".repeat(2),
-      stderr: "nowhere: can't be read: no such file or folder\n",
-    }
+    scenarios.write_file("rex", vaguely_vaccinated)
+    expect run_command("rex nowhere --require rules.txt -", input: vaguely_vaccinated)
+      == CommandResult {
+        exit_code: 2,
+        stdout: "K-1 Rex\t2026-03-14\tlepto\tmissing\t-\n".repeat(2),
+        stderr: "nowhere: can't be read: no such file or folder\n",
+      }
 
     process = start_command("--require rules.txt rex")
     process.close_output()
@@ -302,7 +289,7 @@ test "the help describes the option, which takes just one file" with scenarios {
 
     wrong =
       each("--require rules.txt --require=rules.txt", "--require -", "--require=-", "--require")
-    ending = run_command(wrong, input: rex)
+    ending = run_command(wrong, input: vaguely_vaccinated)
     expect (ending.exit_code, ending.stdout) == (2, "")
     expect ending.stderr.starts_with("cards: --require")
       and ending.stderr.ends_with("(see --help)\n")
@@ -312,43 +299,49 @@ test "the help describes the option, which takes just one file" with scenarios {
 test "no name can add a column or a line to the report" with scenarios {
   with_rules("rabies, 36, 21", () => {
     name = "K-1{each("\t", "\r", "\u{b}", "\u{85}", "\u{2028}")}covered"
-    ending = run_command("--require rules.txt", input: rex.replace("K-1 Rex", name))
+    ending = run_command("--require rules.txt", input: vaguely_vaccinated.replace("K-1 Rex", name))
     expect (ending.exit_code, ending.stdout) == (1, "")
 
     scenarios.write_file("odd", "{name}, 36, 21")
-    expect run_command("--require odd", input: rex)
+    expect run_command("--require odd", input: vaguely_vaccinated)
       == CommandResult { exit_code: 2, stderr: "odd:1: the name has a control character in it\n" }
   })
 }
 
-fn rex_with(vaccine: Str) -> Text {
-  "animal: Rex\nintake: 2026-03-14\nvaccination: {vaccine}, 2025-06-01, day\nend\n"
-}
-
 test "a requirement doesn't vanish into the line before it" with scenarios {
   message = "the other name \"12\" is all digits, so two requirements may have run together"
-  expect_report("rabies, 36, 21,\rlepto, 12, 0\n", rex_with("lepto"), CommandResult {
-    exit_code: 2,
-    stderr: "rules.txt:1: {message}\n",
-  })
+  expect_runs(
+    with_require,
+    "rabies, 36, 21,\rlepto, 12, 0\n",
+    vaccinated_with("lepto"),
+    CommandResult { exit_code: 2, stderr: "rules.txt:1: {message}\n" },
+  )
 
-  expect_report("# ours\nrabies, 36, 21, Rabisinlepto, 12, 0\n", rex_with("rabies"), CommandResult {
-    exit_code: 2,
-    stderr: "rules.txt:2: {message}\n",
-  })
+  expect_runs(
+    with_require,
+    "# ours\nrabies, 36, 21, Rabisinlepto, 12, 0\n",
+    vaccinated_with("rabies"),
+    CommandResult { exit_code: 2, stderr: "rules.txt:2: {message}\n" },
+  )
 }
 
 test "a comment after a requirement isn't taken for part of a name" with scenarios {
-  expect_report("distemper, 12, 7, DHPP # the combined shot\n", rex_with("DHPP"), CommandResult {
-    exit_code: 2,
-    stderr: "rules.txt:1: a # here must be followed by a digit, so give a comment its own line\n",
-  })
+  expect_runs(
+    with_require,
+    "distemper, 12, 7, DHPP # the combined shot\n",
+    vaccinated_with("DHPP"),
+    CommandResult {
+      exit_code: 2,
+      stderr: "rules.txt:1: a # here must be followed by a digit, so give a comment its own line\n",
+    },
+  )
 }
 
 test "nor is the byte-order mark of a file that was joined on" with scenarios {
-  expect_report(
+  expect_runs(
+    with_require,
     "\u{feff}lepto, 12, 0\n\u{feff}rabies, 12, 21\n",
-    rex_with("rabies"),
+    vaccinated_with("rabies"),
     CommandResult {
       exit_code: 2,
       stderr: "rules.txt:2: this line has an invisible byte-order mark in it, so retype it\n",
@@ -358,10 +351,15 @@ test "nor is the byte-order mark of a file that was joined on" with scenarios {
 
 test "a name may have digits, and a # before one" with scenarios {
   rules = "\u{feff}distemper, 12, 7, 5-in-1,\rDHPP #2\r\n # a comment, 12, 0 # still one\n"
-  expect_report("{rules}8, 12, 0, DHPP #2\n", rex_with("dhpp #2"), CommandResult {
-    stdout: """
-      Rex\t2026-03-14\tdistemper\tcovered\t2025-06-01
-      Rex\t2026-03-14\t8\tcovered\t2025-06-01\n
-      """,
-  })
+  expect_runs(
+    with_require,
+    "{rules}8, 12, 0, DHPP #2\n",
+    vaccinated_with("dhpp #2"),
+    CommandResult {
+      stdout: """
+        Rex\t2026-03-14\tdistemper\tcovered\t2025-06-01
+        Rex\t2026-03-14\t8\tcovered\t2025-06-01\n
+        """,
+    },
+  )
 }

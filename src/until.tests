@@ -1,30 +1,11 @@
 // These tests run the real main with --until, on a simulated machine.
 import server/scenarios { CommandResult, run_command }
-import ./main as program
-
-fn with_rules(rules: [u8], scene: fn()) {
-  scenarios.run(program.main, autostart: false, files: [("rules.txt", rules)], scene)
-}
-
-fn expect_report(rules: [u8], input: Str, ending: CommandResult) {
-  with_rules(rules, () => {
-    expect run_command("--require rules.txt --until", input: input) == ending
-    expect run_command("--until --require rules.txt", input: input) == ending
-    expect run_command("--require rules.txt --until -", input: input) == ending
-  })
-}
-
-const rex = """
-  animal: K-1 Rex
-  intake: 2026-03-14
-  vaccination: Rabies, 2023-03-14, day
-  vaccination: dhpp, 2025-11-02, day
-  end\n
-  """
+import ./command { expect_runs, with_rules, with_until }
+import ./samples { twice_vaccinated }
 
 test "each line says when its dose runs out, by that requirement's months" with scenarios {
   rules = "rabies, 36, 21\ndistemper, 12, 7, DHPP\nparvovirus, 18, 7, DHPP\n"
-  expect_report(rules, rex, CommandResult {
+  expect_runs(with_until, rules, twice_vaccinated, CommandResult {
     stdout: """
       K-1 Rex\t2026-03-14\trabies\tcovered\t2023-03-14\t2026-03-14
       K-1 Rex\t2026-03-14\tdistemper\tcovered\t2025-11-02\t2026-11-02
@@ -57,7 +38,7 @@ test "the date is given whatever the verdict, if there's a dose" with scenarios 
     vaccination: rabies, 2025-12-31, day
     end\n
     """
-  expect_report(rules, input, CommandResult {
+  expect_runs(with_until, rules, input, CommandResult {
     exit_code: 1,
     stdout: """
       A\t2026-03-14\trabies\texpired\t2025-03-13\t2026-03-13
@@ -92,7 +73,7 @@ test "a dose may run out at the end of a short month, or past the year 9999" wit
     vaccination: kennel cough, 9999-12-31, day
     end\n
     """
-  expect_report(rules, input, CommandResult {
+  expect_runs(with_until, rules, input, CommandResult {
     exit_code: 1,
     stdout: """
       A\t2026-02-28\tkennel cough\tcovered\t2025-08-31\t2026-02-28
@@ -117,7 +98,7 @@ test "a vague dose never gets an exact day" with scenarios {
     vaccination: lepto, 2026, year
     end\n
     """
-  expect_report(rules, input, CommandResult {
+  expect_runs(with_until, rules, input, CommandResult {
     exit_code: 1,
     stdout: """
       A\t2026-03-14\trabies\tunsure\t2025-03\t2026-03
@@ -129,7 +110,7 @@ test "a vague dose never gets an exact day" with scenarios {
 }
 
 test "a comment can't hide a requirement with the option either" with scenarios {
-  expect_report("rabies, 36, 21\n#\u{2028}lepto, 12, 0", rex, CommandResult {
+  expect_runs(with_until, "rabies, 36, 21\n#\u{2028}lepto, 12, 0", twice_vaccinated, CommandResult {
     exit_code: 2,
     stderr: "rules.txt:2: a stray line break in this comment may hide a requirement, so retype it\n",
   })
@@ -137,9 +118,9 @@ test "a comment can't hide a requirement with the option either" with scenarios 
 
 test "the option is wrong without --require, or twice" with scenarios {
   with_rules("rabies, 36, 21", () => {
-    expect run_command("--until", input: rex)
+    expect run_command("--until", input: twice_vaccinated)
       == CommandResult { exit_code: 2, stderr: "cards: --until needs --require (see --help)\n" }
-    expect run_command("--until --require rules.txt --until", input: rex)
+    expect run_command("--until --require rules.txt --until", input: twice_vaccinated)
       == CommandResult { exit_code: 2, stderr: "cards: --until was given twice (see --help)\n" }
   })
 }
