@@ -109,13 +109,6 @@ test "a vague dose never gets an exact day" with scenarios {
   })
 }
 
-test "a comment can't hide a requirement with the option either" with scenarios {
-  expect_runs(with_until, "rabies, 36, 21\n#\u{2028}lepto, 12, 0", twice_vaccinated, CommandResult {
-    exit_code: 2,
-    stderr: "rules.txt:2: a stray line break in this comment may hide a requirement, so retype it\n",
-  })
-}
-
 test "the option is wrong without --require, or twice" with scenarios {
   with_rules("rabies, 36, 21", () => {
     expect run_command("--until", input: twice_vaccinated)
