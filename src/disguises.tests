@@ -65,7 +65,7 @@ test "a bad field is refused however its name is disguised" (bad: BadField, disg
   expect lines_blamed(card_with(disguise.field(bad.name, bad.value))) == [3]
 }
 
-test "that holds for every invisible character, anywhere in a name" {
+test "a late vaccination is refused with any invisible character, anywhere in its field's name" {
   for ghost in screen.invisible {
     for at in 0..="vaccination".size {
       line = "vaccination: rabies, 2027, year".bytes

@@ -25,7 +25,7 @@ test "each mistake in a date is explained" {
     """
 }
 
-test "each mistake in a card's layout is explained" {
+test "each missing, repeated, malformed or hidden line is explained" {
   expect explained([
     "animal:",
     "animal: K-2",
@@ -58,7 +58,7 @@ test "a card can't send escape codes to the terminal through a message" {
 }
 
 // The program writes a rejection to standard error as it is, with no escaping of its own.
-test "nor through any other part of a field" (text: Text) {
+test "no part of a field can put a control character in a message" (text: Text) {
   hostile = "\u{1b}\n\u{202e}{text}"
   message = explained([
     "animal: {each(text, hostile)}".bytes,

@@ -41,7 +41,7 @@ test "the best verdict decides, whatever the order or the dates" {
   expect finding(["2026, year", "2024, year", "2026-03, month"]) == "covered 2024"
 }
 
-test "among doses with that verdict, the one that begins latest decides, or else the first" {
+test "among doses with the best verdict, the one that begins latest decides, or else the first" {
   expect finding(["2025, year", "2025-01-02, day", "2024-12, month"]) == "covered 2025-01-02"
   expect finding(["2025-01, month", "2025, year", "2025-01-01, day"]) == "covered 2025-01"
   expect finding(["2025-01-01, day", "2025-01, month"]) == "covered 2025-01-01"

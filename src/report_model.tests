@@ -166,7 +166,7 @@ fn DrawnShot.near(self, intake: Parts, rule: Rule) -> Shot {
   Shot { name: @name, date: months_after(date, 0)[..@detail] }
 }
 
-test "any rules, with doses near the ends of their protection" (
+test "the report agrees with the model on any rules, with doses near the ends of their protection" (
   first: Rule,
   others: List<Rule>,
   drawn: List<DrawnAnimal>,
@@ -182,7 +182,8 @@ test "any rules, with doses near the ends of their protection" (
   }))
 }
 
-test "a dose at each precision, on every intake day until it has run out" with scenarios {
+test "the report agrees with the model at each precision, on every day until a dose has run out"
+    with scenarios {
   date = each<Parts>([2023], [2023, 12], [2024, 1], [2023, 12, 31], [2024, 1, 29])
   rules = [
     Rule { vaccine: :rabies, months: 1, wait: 0, others: [] },

@@ -203,7 +203,7 @@ test "an unreadable input and lost output outrank a verdict" with scenarios {
   })
 }
 
-test "the help describes the option, which takes just one file" with scenarios {
+test "the help describes --require, which takes just one file" with scenarios {
   with_rules("rabies, 36, 21", () => {
     help = run_command("--help").stdout
     expect help.contains("--require RULES") and help.contains("distemper, 12, 7, DHPP, DAPP")

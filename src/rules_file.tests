@@ -82,7 +82,7 @@ test "a comment can't hide a requirement, but may end in CR LF" with scenarios {
   )
 }
 
-test "a comment can't hide a requirement with the option either" with scenarios {
+test "a comment can't hide a requirement from a report with --until" with scenarios {
   expect_runs(with_until, "rabies, 36, 21\n#\u{2028}lepto, 12, 0", twice_vaccinated, CommandResult {
     exit_code: 2,
     stderr: "rules.txt:2: a stray line break in this comment may hide a requirement, so retype it\n",
@@ -118,7 +118,7 @@ test "a comment after a requirement isn't taken for part of a name" with scenari
   )
 }
 
-test "nor is the byte-order mark of a file that was joined on" with scenarios {
+test "a joined-on file's byte-order mark isn't taken for part of a name" with scenarios {
   expect_runs(
     with_require,
     "\u{feff}lepto, 12, 0\n\u{feff}rabies, 12, 21\n",

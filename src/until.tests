@@ -14,7 +14,7 @@ test "each line says when its dose runs out, by that requirement's months" with 
   })
 }
 
-test "the date is given whatever the verdict, if there's a dose" with scenarios {
+test "--until gives a date whatever the verdict, if there's a dose" with scenarios {
   rules = "rabies, 12, 21\n"
   input = """
     animal: A
@@ -109,7 +109,7 @@ test "a vague dose never gets an exact day" with scenarios {
   })
 }
 
-test "the option is wrong without --require, or twice" with scenarios {
+test "--until is wrong without --require, or twice" with scenarios {
   with_rules("rabies, 36, 21", () => {
     expect run_command("--until", input: twice_vaccinated)
       == CommandResult { exit_code: 2, stderr: "cards: --until needs --require (see --help)\n" }
@@ -118,7 +118,7 @@ test "the option is wrong without --require, or twice" with scenarios {
   })
 }
 
-test "the help describes the option" with scenarios {
+test "the help describes --until" with scenarios {
   with_rules("", () => {
     help = run_command(each("--help", "--until --help"))
     expect help.exit_code == 0 and help.stdout.contains("--until adds a sixth column")
