@@ -6,54 +6,11 @@ import printf
 import ./cards
 import ./fields
 import ./messages
+import ./options
 import ./report
 import ./rules { Requirements }
 import ./splitter { Splitter }
 import ./tidy
-
-// Checks kennel transfer cards from each FILE, or from standard input if FILE is - or left out.
-// Valid cards go to standard output in a tidy form, and rejections to standard error.
-//
-// A card looks like this. Fields with other names are copied unchanged.
-//
-// animal: K-2041 Biscuit
-// intake: 2026-03-14
-// vaccination: rabies, 2025-11-02, day
-// vaccination: distemper, 2025-06, month
-// vaccination: parvovirus, 2024, year
-// end
-//
-// With --require, a report takes the place of the tidy cards. For each card and requirement it has
-// the animal, the intake date, the vaccine, a verdict and the date of the dose that decided it.
-// The verdict is covered, unsure, too recent, expired or missing.
-//
-// --until adds a sixth column, with the last day of that dose's cover, whatever the verdict.
-// If the dose's date is just a month or a year, so is this one. It's - if there's no dose, or if
-// the dose may run out in either of two years.
-//
-// Each line of RULES has a vaccine, the months that a dose lasts, the days before it takes effect,
-// and then any other names that count for it.
-//
-// rabies, 36, 21
-// distemper, 12, 7, DHPP, DAPP
-data Options {
-  rules: cli.File?,             // report whether each animal is covered by these vaccines
-  until: List<Bool>,            // with --require, also show when each deciding dose runs out
-  files: List<cli.FileOrDash>,  // a file of one or more cards
-}
-
-Options is cli.Cli { rules as "--require RULES", files as "FILE" }
-
-// --until is a List so that its uses can be counted, since reject_repeats lets a flag be repeated.
-fn read_options() -> Options {
-  options = cli.read<Options>("cards", reject_repeats: true, prints_help: false)
-  if options.until.size > 1 { fail cli.invalid("cards", "--until was given twice") }
-  if options.until.size == 1 and options.rules is none {
-    fail cli.invalid("cards", "--until needs --require")
-  }
-
-  options
-}
 
 // An input that can't be read is skipped, but this ends the run.
 type OutputLost { cause: io.Error }
@@ -312,8 +269,7 @@ fn read_rules(path: Path) -> Requirements {
 fn show_usage(stop: cli.Error) -> Outcome {
   if stop.reason is not :help { return complain(:misused, "cards: {stop} (see --help)") }
 
-  // cli says this of every option that's a List, but it isn't true of --until.
-  print(stop.help.map(line => "{line}\n").join("").replace(" (can be repeated)", ""))
+  print(options.help_text(stop))
   :valid
 }
 
@@ -322,10 +278,10 @@ fn run() -> Outcome {
   claim if succeeds and handle_card returned :uncovered { result is not :valid }
   claim if succeeds { io.write_stdout never failed }
 
-  options = read_options() catch stop { return show_usage(stop) }
+  asked = options.read() catch stop { return show_usage(stop) }
 
   var required: report.Request? = none
-  if options.rules is some(file) {
+  if asked.rules is some(file) {
     source = shown_name(file.path())
     requirements = read_rules(file.path()) catch e {
       return match e {
@@ -335,29 +291,29 @@ fn run() -> Outcome {
       }
     }
 
-    required = report.Request { requirements, shows_expiry: not options.until.is_empty() }
+    required = report.Request { requirements, shows_expiry: asked.shows_expiry }
   }
 
-  if options.files.is_empty() { return handle_input(none, required) }
+  if asked.files.is_empty() { return handle_input(none, required) }
 
   var outcome = Outcome.valid
-  for file in options.files { outcome.worsen(handle_input(file.path(), required)) }
+  for file in asked.files { outcome.worsen(handle_input(file.path(), required)) }
   outcome
 }
 
 // With --require, no card is handled until its rules are read, and then it's by those. The report
 // has a sixth column exactly when --until is given.
 claim before handle_card(_, _, required) {
-  last cli.read<Options>(_, _, _, _, _) returned options and match options.rules {
+  last options.read returned asked and match asked.rules {
     some(_) => last rules.parse returned requirements
-      and required == report.Request { requirements, shows_expiry: not options.until.is_empty() }
+      and required == report.Request { requirements, shows_expiry: asked.shows_expiry }
     none => required is none
   }
 }
 
 // Nothing is printed in a way that main's claims don't cover.
 claim never uses Stdout except [io.write_stdout, cli.read]
-claim before cli.read<Options>(_, _, _, _, prints_help) { not prints_help }
+claim before cli.read(_, _, _, _, prints_help) { not prints_help }
 claim never uses Log except [Stderr.write, io.report]
 
 fn main() -> u8 {
