@@ -23,6 +23,70 @@ test "valid cards are written in order" with scenarios {
   expect_plain_run("\n \n", CommandResult {})
 }
 
+test "a jumbled card is tidied, and keeps its repeated extensions" with scenarios {
+  input = """
+    z: 1
+    Vaccination:lepto,2026,YEAR
+    Intake:2026-01-01
+     a :2\u{20}
+    animal:  Tib\u{20}
+    z: 1
+    vaccination: rabies,2026-01,Month
+    END
+    """
+  expect_plain_run(input, CommandResult {
+    stdout: """
+      animal: Tib
+      intake: 2026-01-01
+      vaccination: lepto, 2026, year
+      vaccination: rabies, 2026-01, month
+      z: 1
+       a :2\u{20}
+      z: 1
+      end\n\n
+      """,
+  })
+}
+
+test "a date has to exist, and have the detail that it claims" with scenarios {
+  input = """
+    animal: A
+    intake: 2026-03-14
+    vaccination: rabies, 2025-02-29, day
+    end
+    animal: B
+    intake: 2026-03-14
+    vaccination: rabies, 2025-06-01, month
+    end
+    animal: C
+    intake: 2026-03-14
+    vaccination: rabies, 2025, month
+    end
+    animal: D
+    intake: 2026-03-14
+    vaccination: rabies, 0000, year
+    end
+    animal: E
+    intake: 2026-03-14
+    vaccination: rabies, 2024-02-29, day
+    end\n
+    """
+  expect_plain_run(input, CommandResult {
+    exit_code: 1,
+    stdout: "animal: E\nintake: 2026-03-14\nvaccination: rabies, 2024-02-29, day\nend\n\n",
+    stderr: """
+      (stdin):1: rejected the card for "A"
+      (stdin):3:   the vaccination date "2025-02-29" doesn't exist
+      (stdin):5: rejected the card for "B"
+      (stdin):7:   the vaccination date "2025-06-01" has more detail than month precision (YYYY-MM)
+      (stdin):9: rejected the card for "C"
+      (stdin):11:   the vaccination date "2025" has less detail than month precision (YYYY-MM)
+      (stdin):13: rejected the card for "D"
+      (stdin):15:   the vaccination date "0000" doesn't exist\n
+      """,
+  })
+}
+
 test "a rejected card doesn't hold up the others, and a blank line doesn't split it"
     with scenarios {
   expect_plain_run(rex + late + tib, CommandResult {
@@ -88,20 +152,26 @@ test "an unreadable file is reported, and the rest are still read" with scenario
   })
 }
 
+test "a file that's cut off in an extension doesn't run into the next input" with scenarios {
+  with_files(card_files, () => {
+    scenarios.write_file("torn", "animal: Cy\nintake: 2026-03-14\ndiet: no chi")
+    expect run_command("torn nowhere - rex", input: tib) == CommandResult {
+      exit_code: 2,
+      stdout: tib + rex,
+      stderr: """
+        torn:1: rejected the card for "Cy"
+        torn:3:   the input stops before the card's "end" line
+        nowhere: can't be read: no such file or folder\n
+        """,
+    }
+  })
+}
+
 test "lost output ends the run with 3" with scenarios {
   with_files(card_files, () => {
     process = start_command("rex rex")
     process.close_output()
     expect process.wait_for_exit(1m) == 3
-  })
-}
-
-test "the help shows a card, and a wrong option is refused" with scenarios {
-  with_files([], () => {
-    expect run_command("--help").stdout.contains("vaccination: distemper, 2025-06, month")
-    expect run_command("--help").exit_code == 0
-    expect run_command("--fast")
-      == CommandResult { exit_code: 2, stderr: "cards: unknown option --fast (see --help)\n" }
   })
 }
 

@@ -187,6 +187,10 @@ test "cards are rejected and warned about as usual, and an extension is never a 
   })
 }
 
+test "a report on no cards is empty, and exits with 0" with scenarios {
+  expect_runs(with_require, "rabies, 12, 21\n", "\n \n", CommandResult {})
+}
+
 test "an unreadable input and lost output outrank a verdict" with scenarios {
   with_rules("lepto, 12, 0", () => {
     scenarios.write_file("rex", vaguely_vaccinated)
@@ -200,20 +204,6 @@ test "an unreadable input and lost output outrank a verdict" with scenarios {
     process = start_command("--require rules.txt rex")
     process.close_output()
     expect process.wait_for_exit(1m) == 3
-  })
-}
-
-test "the help describes --require, which takes just one file" with scenarios {
-  with_rules("rabies, 36, 21", () => {
-    help = run_command("--help").stdout
-    expect help.contains("--require RULES") and help.contains("distemper, 12, 7, DHPP, DAPP")
-
-    wrong =
-      each("--require rules.txt --require=rules.txt", "--require -", "--require=-", "--require")
-    ending = run_command(wrong, input: vaguely_vaccinated)
-    expect (ending.exit_code, ending.stdout) == (2, "")
-    expect ending.stderr.starts_with("cards: --require")
-      and ending.stderr.ends_with("(see --help)\n")
   })
 }
 

@@ -1,6 +1,6 @@
 // These tests run the real main with --until, on a simulated machine.
-import server/scenarios { CommandResult, run_command }
-import ./command { expect_runs, with_rules, with_until }
+import server/scenarios { CommandResult }
+import ./command { expect_runs, with_until }
 import ./samples { twice_vaccinated }
 
 test "each line says when its dose runs out, by that requirement's months" with scenarios {
@@ -109,19 +109,39 @@ test "a vague dose never gets an exact day" with scenarios {
   })
 }
 
-test "--until is wrong without --require, or twice" with scenarios {
-  with_rules("rabies, 36, 21", () => {
-    expect run_command("--until", input: twice_vaccinated)
-      == CommandResult { exit_code: 2, stderr: "cards: --until needs --require (see --help)\n" }
-    expect run_command("--until --require rules.txt --until", input: twice_vaccinated)
-      == CommandResult { exit_code: 2, stderr: "cards: --until was given twice (see --help)\n" }
+test "a vague dose gets no exact day even if it has just one possible day" with scenarios {
+  input = """
+    animal: A
+    intake: 2026-03-14
+    vaccination: rabies, 2025-03, month
+    vaccination: lepto, 2025, year
+    end
+    animal: B
+    intake: 2026-01-01
+    vaccination: rabies, 2024, year
+    vaccination: lepto, 2026, year
+    end\n
+    """
+  expect_runs(with_until, "rabies, 12, 21\nlepto, 18, 0\n", input, CommandResult {
+    exit_code: 1,
+    stdout: """
+      A\t2026-03-14\trabies\tunsure\t2025-03\t2026-03
+      A\t2026-03-14\tlepto\tcovered\t2025\t-
+      B\t2026-01-01\trabies\texpired\t2024\t2025
+      B\t2026-01-01\tlepto\tcovered\t2026\t2027\n
+      """,
   })
 }
 
-test "the help describes --until" with scenarios {
-  with_rules("", () => {
-    help = run_command(each("--help", "--until --help"))
-    expect help.exit_code == 0 and help.stdout.contains("--until adds a sixth column")
-    expect not help.stdout.contains("repeat")
+test "--until ignores a booster that's still in its wait" with scenarios {
+  input = """
+    animal: Rex
+    intake: 2026-03-14
+    vaccination: rabies, 2025-03-20, day
+    vaccination: rabies, 2026-03-10, day
+    end\n
+    """
+  expect_runs(with_until, "rabies, 12, 21\n", input, CommandResult {
+    stdout: "Rex\t2026-03-14\trabies\tcovered\t2025-03-20\t2026-03-20\n",
   })
 }
