@@ -7,45 +7,16 @@ import ./cards
 import ./fields
 import ./messages
 import ./options
+import ./outcomes { Outcome, output_lost_exit_code }
+import ./output { OutputLost, complain, has_lost_a_message, print }
 import ./report
 import ./rules { Requirements }
 import ./splitter { Splitter }
 import ./tidy
 
-// An input that can't be read is skipped, but this ends the run.
-type OutputLost { cause: io.Error }
-
-const output_lost_exit_code = 3
 const input_path: Path = "/dev/stdin"
 const output_path: Path = "/dev/stdout"
 const messages_path: Path = "/dev/stderr"
-
-// A run exits with the highest code of all that happened in it.
-table Outcome | exit_code: u8 {
-  valid       | 0
-  rejected    | 1
-  uncovered   | 1
-  unreadable  | 2
-  misused     | 2
-  bad_rules   | 2
-  unexplained | output_lost_exit_code
-}
-
-fn Outcome.worsen(edit self, other: Outcome) {
-  if other.exit_code > @exit_code { self = other }
-}
-
-fn print(bytes: [u8]) {
-  io.write_stdout(bytes) catch cause { fail OutputLost { cause } }
-}
-
-// Says what went wrong. If that can't be written the run goes on, for the sake of the valid cards.
-// This isn't io.print_error, which ignores a failure. Nothing is escaped here.
-fn complain(outcome: Outcome, message: Str) -> Outcome {
-  if Stderr.write("{message}\n") is :done { outcome } else { :unexplained }
-}
-
-spec fn has_lost_a_message() -> Bool { Stderr.write returned :failed(_) }
 
 // The worst that has come of the cards so far.
 spec fn outcome_of_cards() -> Outcome {
