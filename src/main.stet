@@ -2,9 +2,9 @@
 
 import cli
 import io
-import printf
 import ./cards
 import ./fields
+import ./inputs { Input, Unreadable }
 import ./messages
 import ./options
 import ./outcomes { Outcome, output_lost_exit_code }
@@ -13,10 +13,6 @@ import ./report
 import ./rules { Requirements }
 import ./splitter { Splitter }
 import ./tidy
-
-const input_path: Path = "/dev/stdin"
-const output_path: Path = "/dev/stdout"
-const messages_path: Path = "/dev/stderr"
 
 // The worst that has come of the cards so far.
 spec fn outcome_of_cards() -> Outcome {
@@ -108,12 +104,7 @@ fn handle_card(source: Str, lines: [cards.Line], required: report.Request?) -> O
 }
 
 // This edits the outcome, so that it isn't forgotten if a later read fails.
-fn handle_cards(
-  source: Str,
-  take input: io.Reader,
-  required: report.Request?,
-  edit outcome: Outcome,
-) {
+fn handle_cards(source: Str, take input: Input, required: report.Request?, edit outcome: Outcome) {
   // Each line that's read goes to the one splitter, and each card that it returns is handled.
   claim Splitter.new.calls.size == 1
   claim after io.Reader.read_until returned some(line) { Splitter.add(bytes: line) called }
@@ -130,8 +121,7 @@ fn handle_cards(
 
   var splitter = Splitter()
 
-  // Reading by lines would drop a CR, which an extension field has to keep.
-  while input.read_until('\n') is some(line) {
+  while input.read_line() is some(line) {
     invariant outcome.exit_code == max((old outcome).exit_code, outcome_of_cards().exit_code)
 
     if splitter.add(line) is some(lines) { outcome.worsen(handle_card(source, lines, required)) }
@@ -152,88 +142,21 @@ claim never uses files except [
   io.Reader.read_all,
 ]
 
-claim before io.File.reader(file, _, _) {
-  last io.File.stat(checked) returned input
-    and checked.handle == file.handle
-    and is_safe_to_read(input)
-}
-
-claim before io.stdin() {
-  any io.stat(path) returned found {
-    path.display() == input_path.display() and if found is some(input) { is_safe_to_read(input) }
-  }
-}
-
-spec fn is_safe_to_read(input: io.Stat) -> Bool {
-  input.kind is not :file
-    or (is_apart_from(input, output_path) and is_apart_from(input, messages_path))
-}
-
-spec fn is_apart_from(input: io.Stat, stream: Path) -> Bool {
-  any io.stat(path) returned written {
-    path.display() == stream.display()
-      and (written?.device != input.device or written?.inode != input.inode)
-  }
-}
-
-// An input is the file that one of the program's own streams goes to.
-type AlsoWritten { stream: messages.Stream }
-
-// Only an ordinary file counts. A terminal, say, can be both an input and the output.
-fn refuse_if_written(input: io.Stat) {
-  if input.kind is not :file { return }
-  if leads_to(output_path, input) { fail AlsoWritten { stream: :output } }
-  if leads_to(messages_path, input) { fail AlsoWritten { stream: :messages } }
-}
-
-fn leads_to(path: Path, file: io.Stat) -> Bool {
-  io.stat(path) is some(found) and found.is_same_file(file)
-}
-
-fn open_file(path: Path) -> io.File {
-  file = io.open(path)
-  refuse_if_written(file.stat())
-  file
-}
-
-// io.open_stdin would miss a file that's partly read already, or open for writing too.
-fn open_standard_input() -> io.Reader {
-  if io.stat(input_path) is some(input) { refuse_if_written(input) }
-  io.stdin()
-}
-
-// Reads standard input if there's no path.
-fn read_input(source: Str, path: Path?, required: report.Request?, edit outcome: Outcome) {
-  named = path else return handle_cards(source, open_standard_input(), required, edit outcome)
-  file = open_file(named)
-  handle_cards(source, file.reader(), required, edit outcome)
-}
-
-fn shown_name(path: Path) -> Text { printf.replace_control_chars(path.display()) }
+claim before io.File.reader(file, _, _) { inputs.is_file_safe_to_read(file) }
+claim before io.stdin() { inputs.is_stdin_safe_to_read() }
 
 fn handle_input(path: Path?, required: report.Request?) -> Outcome {
   claim if succeeds and has_lost_a_message() { result is :unexplained }
   claim if succeeds and handle_card returned :uncovered { result is not :valid }
   claim if succeeds { io.write_stdout never failed }
 
-  source = if path is some(file) { shown_name(file) } else { "(stdin)" }
+  source = inputs.shown_name(path)
   var outcome = Outcome.valid
-  read_input(source, path, required, edit outcome) catch e {
-    message = match e {
-      io.Error(cause) => messages.unreadable(source, cause)
-      AlsoWritten(clash) => messages.also_written(source, clash.stream)
-      OutputLost(lost) => fail lost
-    }
-
-    outcome.worsen(complain(:unreadable, message))
+  handle_cards(source, inputs.open(path), required, edit outcome) catch Unreadable(why) {
+    outcome.worsen(complain(:unreadable, messages.unreadable(source, why)))
   }
 
   outcome
-}
-
-fn read_rules(path: Path) -> Requirements {
-  file = open_file(path)
-  rules.parse(file.reader().read_all())
 }
 
 // Prints the help or what's wrong with the command line. cli.report wouldn't say if that was lost.
@@ -253,11 +176,10 @@ fn run() -> Outcome {
 
   var required: report.Request? = none
   if asked.rules is some(file) {
-    source = shown_name(file.path())
-    requirements = read_rules(file.path()) catch e {
+    source = inputs.shown_name(file.path())
+    requirements = rules.parse(inputs.read_file(file.path())) catch e {
       return match e {
-        io.Error(cause) => complain(:unreadable, messages.unreadable(source, cause))
-        AlsoWritten(clash) => complain(:unreadable, messages.also_written(source, clash.stream))
+        Unreadable(why) => complain(:unreadable, messages.unreadable(source, why))
         rules.Refusal(why) => complain(:bad_rules, messages.explain_refusal(source, why))
       }
     }

@@ -1,10 +1,10 @@
 // The wording of rejections, warnings and what's wrong with a file.
 
-import io
 import printf
 import ./cards { Problem, Rejection }
 import ./dates { DateProblem, Precision }
 import ./fields { FieldProblem }
+import ./inputs { Unreadable }
 import ./rules { Mistake, Refusal }
 
 // Cards come from other kennels, so what they say mustn't reach a terminal unfiltered.
@@ -71,17 +71,14 @@ pub fn warning(source: Str, line: Int) -> Text {
   "{source}:{line}: warning: this looks like a vaccination, but was copied without being checked"
 }
 
-pub fn unreadable(source: Str, cause: io.Error) -> Text {
-  "{source}: can't be read: {cause.reason}"
-}
+pub fn unreadable(source: Str, why: Unreadable) -> Text {
+  reason = match why {
+    :failed(cause) => "{cause.reason}"
+    :gets_output => "it's also the output"
+    :gets_messages => "it's also where messages go"
+  }
 
-pub table Stream | description: Str {
-  output         | "the output"
-  messages       | "where messages go"
-}
-
-pub fn also_written(source: Str, stream: Stream) -> Text {
-  "{source}: can't be read: it's also {stream.description}"
+  "{source}: can't be read: {reason}"
 }
 
 fn describe_mistake(mistake: Mistake) -> Text {
