@@ -122,7 +122,6 @@ fn handle_cards(
   claim if io.write_stdout failed { fails OutputLost(_) }
 
   var splitter = Splitter()
-
   while input.read_line() is some(line) {
     invariant outcome.exit_code == max((old outcome).exit_code, outcome_of_cards().exit_code)
 

@@ -3,28 +3,13 @@
 import cli
 import io
 import ./handling { handle_input }
-import ./inputs { Unreadable }
-import ./messages
+import ./inputs
 import ./options
 import ./outcomes { Outcome, output_lost_exit_code }
 import ./output { complain, has_lost_a_message, print }
 import ./report
-import ./rules { Requirements }
-
-// An input is only read once it's known not to be an ordinary file that output or messages go to.
-claim never uses Stdin except [io.stdin, io.Reader.read_until, io.Reader.read_all]
-
-claim never uses files except [
-  io.open,
-  io.stat,
-  io.File.stat,
-  io.File.reader,
-  io.Reader.read_until,
-  io.Reader.read_all,
-]
-
-claim before io.File.reader(file, _, _) { inputs.is_file_safe_to_read(file) }
-claim before io.stdin() { inputs.is_stdin_safe_to_read() }
+import ./rules
+import ./rules_file
 
 // Prints the help or what's wrong with the command line. cli.report wouldn't say if that was lost.
 fn show_usage(stop: cli.Error) -> Outcome {
@@ -43,14 +28,7 @@ fn run() -> Outcome {
 
   var report_request: report.Request? = none
   if asked.rules is some(file) {
-    source = inputs.shown_name(file.path())
-    requirements = rules.parse(inputs.read_file(file.path())) catch e {
-      return match e {
-        Unreadable(why) => complain(:unreadable, messages.unreadable(source, why))
-        rules.Refusal(why) => complain(:bad_rules, messages.explain_refusal(source, why))
-      }
-    }
-
+    requirements = rules_file.load(file.path()) catch unusable { return unusable.outcome }
     report_request = report.Request { requirements, shows_expiry: asked.shows_expiry }
   }
 
@@ -60,21 +38,6 @@ fn run() -> Outcome {
   for file in asked.files { outcome.worsen(handle_input(file.path(), report_request)) }
   outcome
 }
-
-// With --require, no card is handled until its rules are read, and then it's by those. The report
-// has a sixth column exactly when --until is given.
-claim before handling.handle_card(_, _, report_request) {
-  last options.read returned asked and match asked.rules {
-    some(_) => last rules.parse returned requirements
-      and report_request == report.Request { requirements, shows_expiry: asked.shows_expiry }
-    none => report_request is none
-  }
-}
-
-// Nothing is printed in a way that main's claims don't cover.
-claim never uses Stdout except [io.write_stdout, cli.read]
-claim before cli.read(_, _, _, _, prints_help) { not prints_help }
-claim never uses Log except [Stderr.write, io.report]
 
 fn main() -> u8 {
   // A run never ends as usual if part of what it had to say was lost.
@@ -91,3 +54,35 @@ fn main() -> u8 {
 
   outcome.exit_code
 }
+
+// The rest are claims about the whole program, which have to be in main's file.
+
+// With --require, no card is handled until its rules are read, and then it's by those. The report
+// has a sixth column exactly when --until is given.
+claim before handling.handle_card(_, _, report_request) {
+  last options.read returned asked and match asked.rules {
+    some(_) => last rules.parse returned requirements
+      and report_request == report.Request { requirements, shows_expiry: asked.shows_expiry }
+    none => report_request is none
+  }
+}
+
+// Nothing is printed in a way that main's claims don't cover.
+claim never uses Stdout except [io.write_stdout, cli.read]
+claim before cli.read(_, _, _, _, prints_help) { not prints_help }
+claim never uses Log except [Stderr.write, io.report]
+
+// An input is only read once it's known not to be an ordinary file that output or messages go to.
+claim never uses Stdin except [io.stdin, io.Reader.read_until, io.Reader.read_all]
+
+claim never uses files except [
+  io.open,
+  io.stat,
+  io.File.stat,
+  io.File.reader,
+  io.Reader.read_until,
+  io.Reader.read_all,
+]
+
+claim before io.File.reader(file, _, _) { inputs.is_file_safe_to_read(file) }
+claim before io.stdin() { inputs.is_stdin_safe_to_read() }

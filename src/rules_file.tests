@@ -50,8 +50,8 @@ test "every bad line of the rules is reported, and no card is read" with scenari
     },
   )
 
-  rules = concat(["a, 1\n, 1, 1\nb, 1, 1, \u{1b}\nc, 1, \u{1b}[2J\n", [u8(0xe9)], ", 1, 1"])
-  expect_runs(with_require, rules, "not a card", CommandResult {
+  file = concat(["a, 1\n, 1, 1\nb, 1, 1, \u{1b}\nc, 1, \u{1b}[2J\n", [u8(0xe9)], ", 1, 1"])
+  expect_runs(with_require, file, "not a card", CommandResult {
     exit_code: 2,
     stderr: """
       rules.txt:1: expected "VACCINE, MONTHS, WAIT", and then any other names
@@ -131,10 +131,10 @@ test "a joined-on file's byte-order mark isn't taken for part of a name" with sc
 }
 
 test "a name may have digits, and a # before one" with scenarios {
-  rules = "\u{feff}distemper, 12, 7, 5-in-1,\rDHPP #2\r\n # a comment, 12, 0 # still one\n"
+  start = "\u{feff}distemper, 12, 7, 5-in-1,\rDHPP #2\r\n # a comment, 12, 0 # still one\n"
   expect_runs(
     with_require,
-    "{rules}8, 12, 0, DHPP #2\n",
+    "{start}8, 12, 0, DHPP #2\n",
     vaccinated_with("dhpp #2"),
     CommandResult {
       stdout: """
