@@ -86,7 +86,7 @@ spec fn has_problem(lines: [Line], at: Int, problem: Problem) -> Bool {
       and lines[first].number == first_line
     :after_intake(stated, day) => has_intake(lines, day) and is_late(line, stated, day)
     :no_end => at == lines.size - 1 and line.kind is not :end
-    :detached => at == 0 and has_gap_above_animal(lines)
+    :gap_above_animal => at == 0 and has_gap_above_animal(lines)
     :nested(extension_line) => any above in 0..at {
       is_nested_in(lines, at, above) and lines[above].number == extension_line
     }

@@ -39,7 +39,7 @@ pub type Problem =
   | repeated(Kind, first_line: Int)
   | after_intake(Vaccination, intake: Date)
   | no_end
-  | detached  // A blank line comes between this, the first line, and the first animal line.
+  | gap_above_animal  // A blank line comes between this, the first line, and the first animal line.
   | nested(extension_line: Int)
 
 pub data Fault { line: Int, problem: Problem }
@@ -153,14 +153,11 @@ fn read_vaccinations(lines: [Line], intake: Date?, edit faults: List<Fault>) -> 
   vaccinations
 }
 
-// Finds lines that aren't fields or are disguised, and a missing `end`.
-fn check_layout(lines: [Line], edit faults: List<Fault>) {
-  require not lines.is_empty()
+// Finds lines that aren't fields or are disguised.
+fn check_kinds(lines: [Line], edit faults: List<Fault>) {
   claim only_gains_true_faults(lines, old faults, faults)
-  claim every at, line in lines {
-    if line.kind is :not_a_field | :disguised or has_problem(lines, at, :no_end) {
-      blames(faults, line)
-    }
+  claim every line in lines {
+    if line.kind is :not_a_field | :disguised { blames(faults, line) }
   }
 
   for line in lines {
@@ -170,6 +167,14 @@ fn check_layout(lines: [Line], edit faults: List<Fault>) {
       faults.push(Fault { line: line.number, problem: :disguised })
     }
   }
+}
+
+fn check_end(lines: [Line], edit faults: List<Fault>) {
+  require not lines.is_empty()
+  claim only_gains_true_faults(lines, old faults, faults)
+  claim every at, line in lines {
+    if has_problem(lines, at, :no_end) { blames(faults, line) }
+  }
 
   last = lines[lines.size - 1]
   if last.kind is not :end { faults.push(Fault { line: last.number, problem: :no_end }) }
@@ -177,21 +182,21 @@ fn check_layout(lines: [Line], edit faults: List<Fault>) {
 
 // Finds a first line that may have been meant for the card above.
 // Blank lines aren't among a card's lines, so they show as gaps in the numbers.
-fn check_start(lines: [Line], edit faults: List<Fault>) {
+fn check_gap_above_animal(lines: [Line], edit faults: List<Fault>) {
   claim only_gains_true_faults(lines, old faults, faults)
   claim if has_gap_above_animal(lines) { blames(faults, lines[0]) }
 
   animal = lines.find_where(line => line.kind == :animal) else return
   for at in 0..animal {
     if lines[at + 1].number - lines[at].number > 1 {
-      faults.push(Fault { line: lines[0].number, problem: :detached })
+      faults.push(Fault { line: lines[0].number, problem: :gap_above_animal })
       return
     }
   }
 }
 
 // Finds each familiar field or `end` that's indented as if it were part of an extension.
-fn check_indents(lines: [Line], edit faults: List<Fault>) {
+fn check_nesting(lines: [Line], edit faults: List<Fault>) {
   claim only_gains_true_faults(lines, old faults, faults)
   claim every at, line in lines {
     if is_nested(lines, at) { blames(faults, line) }
@@ -263,9 +268,10 @@ pub fn check(lines: [Line]) -> Card {
   animal = find_animal(lines, edit faults)
   intake = find_intake(lines, edit faults)
   vaccinations = read_vaccinations(lines, intake, edit faults)
-  check_layout(lines, edit faults)
-  check_start(lines, edit faults)
-  check_indents(lines, edit faults)
+  check_kinds(lines, edit faults)
+  check_end(lines, edit faults)
+  check_gap_above_animal(lines, edit faults)
+  check_nesting(lines, edit faults)
   prove blames_all(faults, lines)
 
   if faults.is_empty() and animal is some(name) and intake is some(day) {

@@ -3,7 +3,7 @@
 import server/scenarios { CommandResult }
 import ./command { expect_plain_run, expect_runs }
 
-const detached =
+const gap_above_animal =
   "this line may belong to another card, since a blank line comes before the animal field"
 
 test "a dose below a card's end doesn't go to the next animal" with scenarios {
@@ -21,17 +21,17 @@ test "a dose below a card's end doesn't go to the next animal" with scenarios {
   expect_runs(["--require rules.txt"], "rabies, 12, 21\n", input, CommandResult {
     exit_code: 1,
     stdout: "Rex\t2026-03-14\trabies\tcovered\t2025-06-01\n",
-    stderr: "(stdin):5: rejected the card for \"Tib\"\n(stdin):5:   {detached}\n",
+    stderr: "(stdin):5: rejected the card for \"Tib\"\n(stdin):5:   {gap_above_animal}\n",
   })
 }
 
-test "a card with a detached first line has its other faults reported too" with scenarios {
+test "a card with a gap above its animal has its other faults reported too" with scenarios {
   expect_plain_run("\nmeds: insulin\nhello\n \r\ndiet: fish\n\nanimal: Tib\n\n", CommandResult {
     exit_code: 1,
     stderr: """
       (stdin):2: rejected the card for "Tib"
       (stdin):2:   the card has no intake field
-      (stdin):2:   {detached}
+      (stdin):2:   {gap_above_animal}
       (stdin):3:   expected "NAME: VALUE" or "end"
       (stdin):7:   the input stops before the card's "end" line\n
       """,

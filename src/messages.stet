@@ -49,7 +49,7 @@ fn describe(problem: Problem) -> Text {
       "the {vaccine} vaccination of {date} must have happened after intake on {intake}"
     }
     :no_end => "the input stops before the card's \"end\" line"
-    :detached =>
+    :gap_above_animal =>
       "this line may belong to another card, since a blank line comes before the animal field"
     :nested(extension_line) =>
       "this line may be part of the extension on line {extension_line}, since it's indented further"
