@@ -239,20 +239,14 @@ pub fn check(lines: [Line]) -> Card {
   }
 
   claim if succeeds {
-    result.extensions == lines.filter(line => line.kind is :extension).map(line => line.bytes)
-  }
-
-  claim if succeeds {
-    result.vaccinations.size == lines.count(line => line.kind is :vaccination)
+    every line in lines {
+      if line.kind is :intake { states_intake(line.bytes, result.intake) }
+    }
   }
 
   claim if succeeds { lists_all(result.vaccinations, lines) }
   claim if succeeds {
-    every line in lines {
-      if line.kind is :intake {
-        (result.intake == fields.read_intake(line.bytes)) catch _ { false }
-      }
-    }
+    result.extensions == lines.filter(line => line.kind is :extension).map(line => line.bytes)
   }
 
   // A rejection names every line that's at fault, and no other.
