@@ -48,17 +48,14 @@ spec fn swallows_another(line: [u8]) -> Bool {
   }
 }
 
-// The list is what the file's lines say, in order, with none left out or hidden in another line.
+// The list is what the file's lines say, in order, with none left out.
 spec fn lists_all(requirements: [Requirement], lines: [[u8]]) -> Bool {
   stated = lines.filter(line => not is_blank_or_comment(line))
-  requirements.size == stated.size
-    and every at, line in stated { states(line, requirements[at]) }
-    and every line in stated { not swallows_another(line) }
-    and every line in lines { not (is_blank_or_comment(line) and goes_on_below(line)) }
+  requirements.size == stated.size and every at, line in stated { states(line, requirements[at]) }
 }
 
 // The line has a #, then a line break, and then something that isn't a space.
-spec fn goes_on_below(line: [u8]) -> Bool {
+spec fn has_broken_comment(line: [u8]) -> Bool {
   chars = line.utf8_lossy().chars.remaining()
   any at, c in chars {
     c is '\n' | '\r' | '\u{b}' | '\u{c}' | '\u{85}' | '\u{2028}' | '\u{2029}'
@@ -122,8 +119,8 @@ fn is_blank_or_comment(line: [u8]) -> Bool {
 }
 
 // An editor may show the rest of such a comment as a line of its own.
-fn has_inner_break(line: [u8]) -> Bool {
-  claim result == goes_on_below(line)
+fn scan_for_broken_comment(line: [u8]) -> Bool {
+  claim result == has_broken_comment(line)
 
   chars = line.utf8_lossy().char_list()
   start = chars.find('#') else return false
@@ -136,8 +133,20 @@ fn vaccine_key(line: [u8]) -> Text { unicode.trim(line.cut(',').0.utf8_lossy()).
 
 // Reads a whole rules file. It fails with a Refusal.
 pub fn parse(file: [u8]) -> Requirements {
+  spec file_lines = (file.strip_prefix(byte_order_mark) else file).parts('\n')
+  claim if succeeds { lists_all(result, file_lines) }
+
+  // No requirement is hidden in a comment, or in another requirement's line.
   claim if succeeds {
-    lists_all(result, (file.strip_prefix(byte_order_mark) else file).parts('\n'))
+    every line in file_lines {
+      if is_blank_or_comment(line) { not has_broken_comment(line) }
+    }
+  }
+
+  claim if succeeds {
+    every line in file_lines {
+      if not is_blank_or_comment(line) { not swallows_another(line) }
+    }
   }
 
   var requirements = List<Requirement>(), bad_lines = List<BadLine>()
@@ -145,10 +154,22 @@ pub fn parse(file: [u8]) -> Requirements {
   lines = (file.strip_prefix(byte_order_mark) else file).split('\n').list()
   for index, line in lines {
     invariant if bad_lines.is_empty() { lists_all(requirements, lines[..index]) }
+    invariant if bad_lines.is_empty() {
+      every done in lines[..index] {
+        if is_blank_or_comment(done) {
+          not has_broken_comment(done)
+        } else {
+          not swallows_another(done)
+        }
+      }
+    }
 
     number = index + 1
     if is_blank_or_comment(line) {
-      if has_inner_break(line) { bad_lines.push(BadLine { number, mistake: :broken_comment }) }
+      if scan_for_broken_comment(line) {
+        bad_lines.push(BadLine { number, mistake: :broken_comment })
+      }
+
       continue
     }
 
