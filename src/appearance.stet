@@ -8,7 +8,8 @@ fn is_invisible(c: Char) -> Bool {
   unicode.is_default_ignorable(c) or (is_control and not c.is_space())
 }
 
-pub fn is_blank(text: Str) -> Bool { text.chars.all(c => c.is_space() or is_invisible(c)) }
+// This is wider than blank, which on a card or in a rules file means just white space.
+pub fn shows_nothing(text: Str) -> Bool { text.chars.all(c => c.is_space() or is_invisible(c)) }
 
 // A byte that isn't UTF-8 shows as something, unless it's Latin-1's no-break space or soft hyphen.
 fn stray_byte(byte: u8) -> Char {
@@ -32,6 +33,6 @@ pub fn visible_lines(bytes: [u8]) -> List<Text> {
     at += size
   }
 
-  lines.retain(line => not is_blank(line))
+  lines.retain(line => not shows_nothing(line))
   lines
 }

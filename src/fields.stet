@@ -130,7 +130,7 @@ pub fn read_animal(line: [u8]) -> Text {
   }
 
   animal = tidy_name(value_of(line))
-  if appearance.is_blank(animal) { fail FieldProblem.no_animal }
+  if appearance.shows_nothing(animal) { fail FieldProblem.no_animal }
   animal
 }
 
@@ -149,7 +149,7 @@ pub fn read_intake(line: [u8]) -> Date {
 // Reads a vaccine's name from one of a line's parts, which commas divide.
 pub fn read_vaccine(part: Str) -> Text {
   vaccine = tidy_name(part)
-  if appearance.is_blank(vaccine) { fail FieldProblem.no_vaccine }
+  if appearance.shows_nothing(vaccine) { fail FieldProblem.no_vaccine }
   vaccine
 }
 
