@@ -160,6 +160,11 @@ fn date_complaint(when: When, detail: Detail, intake: When?) -> Text? {
   if days.any(day => day <= limit) { none } else { "after intake" }
 }
 
+// A line that's drawn as an extension isn't one if its value hides a field.
+fn is_true_extension(entry: Entry) -> Bool {
+  entry is :extension(_, value) and not screen.has_field_below(value)
+}
+
 // What's wrong with the line itself, on a card that has this intake date.
 fn Entry.complaint(self, intake: When?) -> Text? {
   match self {
@@ -173,56 +178,87 @@ fn Entry.complaint(self, intake: When?) -> Text? {
       date_complaint(when, detail, intake)
     :garbled(line) => line.complaint
     :stray(_) => "NAME: VALUE"
-    :extension(_, value) if screen.has_field_below(value) => "hides a field"
+    :extension(_, _) if not is_true_extension(self) => "hides a field"
     :animal(_) | :extension(_, _) | :blank | :end => none
   }
 }
 
-fn faults_of(card: [Numbered]) -> List<Complaint> {
-  animal = card.first_where(line => line.entry is :animal(_))
-  intake = card.first_where(line => line.entry is :intake(_, _))
-  day: When? = if intake?.entry is some(:intake(when, :day)) and when.exists(:day) {
-    when
-  } else {
-    none
+fn first_animal(card: [Numbered]) -> Numbered? {
+  card.first_where(line => line.entry is :animal(_))
+}
+
+fn first_intake(card: [Numbered]) -> Numbered? {
+  card.first_where(line => line.entry is :intake(_, _))
+}
+
+fn intake_day(card: [Numbered]) -> When? {
+  :intake(when, :day) = (try first_intake(card)).entry else return none
+  if when.exists(:day) { when } else { none }
+}
+
+fn repeat_complaint(card: [Numbered], line: Numbered) -> Text? {
+  (field, first) = match line.entry {
+    :animal(_) => ("animal", try first_animal(card))
+    :intake(_, _) => ("intake", try first_intake(card))
+    else => return none
   }
 
+  if first.number == line.number { return none }
+  "already has an {field} field, on line {first.number}"
+}
+
+// A repeated field is blamed for that, and its value isn't looked at.
+fn bad_lines(card: [Numbered]) -> List<Complaint> {
+  intake = intake_day(card)
+  card.filter_map(line => {
+    words = repeat_complaint(card, line) else line.entry.complaint(intake)
+    words.map(found => Complaint { line: line.number, words: found })
+  })
+}
+
+fn missing_lines(card: [Numbered]) -> List<Complaint> {
+  top = card[0].number
+  last = card[card.size - 1]
   var faults = List<Complaint>()
-  for at, line in card {
-    var found = List<Text>()
-    if line.entry is :animal(_) and animal is some(first) and first.number != line.number {
-      found.push("already has an animal field, on line {first.number}")
-    } else if line.entry is :intake(_, _)
-        and intake is some(first)
-        and first.number != line.number {
-      found.push("already has an intake field, on line {first.number}")
-    } else if line.entry.complaint(day) is some(words) {
-      found.push(words)
-    }
+  if first_animal(card) is none {
+    faults.push(Complaint { line: top, words: "no animal field" })
+  }
 
-    if line.entry is not :extension(_, _) | :stray(_) {
-      extensions = card[..at].filter(
-        each => each.entry is :extension(_, _) and each.entry.complaint(day) is none
-      )
-      if extensions.min_by(each => (each.depth(), -each.number)) is some(outer)
-          and outer.depth() < line.depth() {
-        found.push("part of the extension on line {outer.number},")
-      }
-    }
+  if first_intake(card) is none {
+    faults.push(Complaint { line: top, words: "no intake field" })
+  }
 
-    if at == 0 and animal is none { found.push("no animal field") }
-    if at == 0
-        and animal is some(first)
-        and card[1..].any(each => each.follows_blank and each.number <= first.number) {
-      found.push("may belong to another card")
-    }
-
-    if at == 0 and intake is none { found.push("no intake field") }
-    if at == card.size - 1 and line.entry is not :end { found.push("the input stops") }
-    for words in found { faults.push(Complaint { line: line.number, words }) }
+  if last.entry is not :end {
+    faults.push(Complaint { line: last.number, words: "the input stops" })
   }
 
   faults
+}
+
+fn gap_above_animal(card: [Numbered]) -> List<Complaint> {
+  animal = first_animal(card) else return []
+  if not card[1..].any(line => line.follows_blank and line.number <= animal.number) { return [] }
+  [Complaint { line: card[0].number, words: "may belong to another card" }]
+}
+
+fn nested_lines(card: [Numbered]) -> List<Complaint> {
+  var faults = List<Complaint>()
+  for at, line in card {
+    if line.entry is :extension(_, _) | :stray(_) { continue }
+    extensions = card[..at].filter(each => is_true_extension(each.entry))
+    outer = extensions.min_by(each => (each.depth(), -each.number)) else continue
+    if outer.depth() < line.depth() {
+      words = "part of the extension on line {outer.number},"
+      faults.push(Complaint { line: line.number, words })
+    }
+  }
+
+  faults
+}
+
+fn faults_of(card: [Numbered]) -> List<Complaint> {
+  faults = bad_lines(card) + missing_lines(card) + gap_above_animal(card) + nested_lines(card)
+  faults.sorted_by(fault => fault.line)
 }
 
 // The rule for an extension's line, which this reads from its two ends.
