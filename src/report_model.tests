@@ -1,6 +1,6 @@
 // Compares the report with a slow model, which tries each day and shares no code with the program.
 import server/scenarios { run_command }
-import ./main as program
+import ./command { with_rules }
 
 // A year, a month and a day, or just the start of those for a vague date.
 type Parts = List<Int>
@@ -127,12 +127,11 @@ fn expect_agreement(rules: [Rule], animals: [Animal]) {
     }
   }
 
-  scenarios.run(program.main, autostart: false, () => {
-    scenarios.write_file("rules", rules.map(rule => line_of(rule)).join(""))
-    ending = run_command("--require rules", input: input)
+  with_rules(rules.map(rule => line_of(rule)).join(""), () => {
+    ending = run_command("--require rules.txt", input: input)
     expect (ending.exit_code, ending.stdout) == (exit_code, report)
     expect ending.stderr == run_command("", input: input).stderr
-    expect run_command("--require rules --until", input: input)
+    expect run_command("--require rules.txt --until", input: input)
       == scenarios.CommandResult { ..ending, stdout: with_until }
   })
 }
