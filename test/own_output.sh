@@ -1,123 +1,135 @@
 #!/bin/sh
 # An input is refused exactly when it's the ordinary file that output or messages go to. This
-# takes the built program, $PROGRAM, since a simulated one can't have its output sent to a file.
+# takes the built program, since a simulated one can't have its output sent to a file.
 set -eu
+. "$(dirname "$0")/helpers.sh"
+
+top=$PWD
 
 card() { printf 'animal: %s\nintake: 2026-03-14\nend\n\n' "$@"; }
 
-# Checks the exit code in $code, the whole of standard error, and the animals in the file out.
-expect_run() {
-  [ "$code" = "$1" ] || { echo "$trial: exit $code, not $1"; exit 1; }
-  [ "$(cat err)" = "$2" ] || { echo "$trial: it said '$(cat err)', not '$2'"; exit 1; }
-  shift 2
-  card "$@" | cmp - out || { echo "$trial: the output isn't just $*"; exit 1; }
+# Starts a trial in a fresh folder. There, out has Old's card, and hard and soft are links to it.
+begin() {
+  trial=$1
+  cd "$top"
+  rm -rf trial
+  mkdir -p trial/folder
+  cd trial
+  card Rex > rex
+  card Tib > tib
+  card Old > out
+  echo 'rabies, 36, 21' > rules
+  ln out hard
+  ln -s out soft
+  ln -s .. folder/up
 }
 
-card Rex > rex
-card Tib > tib
-card Old > out
-mkdir folder
-ln out hard
-ln -s out soft
-ln -s .. folder/up
+# The file out has just these animals' cards.
+expect_animals() { card "$@" | cmp -s - out || fail "out has '$(head -20 out)', not just $*"; }
 
-for name in out ./out "$PWD/out" folder/../out folder/up/out hard soft \
+also_output="can't be read: it's also the output"
+also_messages="can't be read: it's also where messages go"
+
+# A refused input doesn't stop the others from being read.
+
+for name in out ./out "$top/trial/out" folder/../out folder/up/out hard soft \
   /dev/stdout /dev/fd/1 /dev/stdin /dev/fd/3; do
-  for redirect in '>' '>>'; do
-    for files in '"$name" rex tib' 'rex "$name" tib' 'rex tib "$name"'; do
-      trial="$files $redirect out, with $name"
-      card Old > out
-      kept=$([ "$redirect" = '>' ] || echo Old)
-      code=0
-      eval "\"\$PROGRAM\" $files $redirect out < out 3< out 2> err" || code=$?
-      expect_run 2 "$name: can't be read: it's also the output" $kept Rex Tib
-    done
+  for files in '"$name" rex tib' 'rex "$name" tib' 'rex tib "$name"'; do
+    begin "an input that the output replaces, as $name"
+    expect_exit 2 "cards $files > out < out 3< out 2> err"
+    expect_text err "$name: $also_output"
+    expect_animals Rex Tib
+
+    begin "an input that the output is added to, as $name"
+    expect_exit 2 "cards $files >> out < out 3< out 2> err"
+    expect_text err "$name: $also_output"
+    expect_animals Old Rex Tib
   done
 done
 
-trial='another file with the same name, contents and time'
-card Old > out
-cp -p out folder/out
-code=0
-"$PROGRAM" folder/out >> out 2> err || code=$?
-expect_run 0 '' Old Old
+begin 'standard input twice, among other inputs'
+expect_exit 2 'cards - rex - tib < out >> out 2> err'
+expect_text err "(stdin): $also_output" "(stdin): $also_output"
+expect_animals Old Rex Tib
 
-trial='standard input from another file, with the output and messages in one'
-"$PROGRAM" - - tib < rex > out 2>&1 || code=$?
-expect_run 0 '' Rex Tib
+begin 'an input that is also the report'
+expect_exit 2 'cards --require rules out rex >> out 2> err'
+expect_text err "out: $also_output"
+{ card Old; printf 'Rex\t2026-03-14\trabies\tmissing\t-\n'; } > expected
+expect_same out expected
 
-trial='standard input that is also the output, but is never asked for'
-"$PROGRAM" rex < out > out 2> err || code=$?
-expect_run 0 '' Rex
+begin 'a rejection that could be read back as a card'
+{ printf 'animal: Bo\nend\n'; card Rex; } > mixed
+expect_exit 2 'cards mixed err > out 2> err'
+expect_count 1 'rejected' err
+expect_animals Rex
 
-trial='a device that is all three streams'
-"$PROGRAM" - /dev/null < /dev/null > /dev/null 2>&1 || code=$?
-expect_run 0 '' Rex
+# If there's nothing else to read, all that's written is the one message.
 
-trial='a named input that is a pipe, with the output in another'
-card Rex | { "$PROGRAM" /dev/stdin 2> err || echo failed; } | cat > out
-expect_run 0 '' Rex
-
-trial='a device that is also the output'
-"$PROGRAM" /dev/null > /dev/null 2> err || code=$?
-expect_run 0 '' Rex
-
-for name in out hard soft /dev/stdout; do
-  trial="rules that are also the output, as $name"
-  echo 'rabies, 36, 21' > out
-  code=0
-  "$PROGRAM" --require "$name" rex >> out 2> err || code=$?
-  [ "$code" = 2 ] || { echo "$trial: exit $code, not 2"; exit 1; }
-  echo "$name: can't be read: it's also the output" | cmp - err
-  echo 'rabies, 36, 21' | cmp - out
-done
-
-trial='an input that is also the report'
-echo 'rabies, 36, 21' > rules
-card Old > out
-code=0
-"$PROGRAM" --require rules out rex >> out 2> err || code=$?
-[ "$code" = 2 ] || { echo "$trial: exit $code, not 2"; exit 1; }
-echo "out: can't be read: it's also the output" | cmp - err
-{ card Old; printf 'Rex\t2026-03-14\trabies\tmissing\t-\n'; } | cmp - out
-
-# Runs a command that reads the file out as $source, with each way of writing to that file too.
-# All that's ever written is the one message.
+# expect_refusals SOURCE COMMAND. The command reads out, and messages call that SOURCE. It's run
+# with each way of writing to out too.
 expect_refusals() {
-  source=$1
-  command=$2
   for redirect in '> out 2> err' '>> out 2> err' '2> out > err' '2>> out > err' \
     '> out 2>&1' '>> out 2>&1'; do
-    trial="$command $redirect"
-    case $redirect in 2*) also='where messages go' ;; *) also='the output' ;; esac
+    begin "$2 $redirect"
     case $redirect in *'>>'*) card Old ;; esac > expected
-    echo "$source: can't be read: it's also $also" >> expected
-    card Old > out
+    case $redirect in 2*) reason=$also_messages ;; *) reason=$also_output ;; esac
+    echo "$1: $reason" >> expected
     : > err
-    code=0
-    eval "$trial" || code=$?
-    [ "$code" = 2 ] || { echo "$trial: exit $code, not 2"; exit 1; }
-    cat out err | cmp - expected || { echo "$trial: it wrote $(cat out err)"; exit 1; }
+    expect_exit 2 "$2 $redirect"
+    cat out err > written
+    expect_same written expected
   done
 }
 
 for name in out hard soft; do
-  expect_refusals "$name" '"$PROGRAM" $name'
-  expect_refusals "$name" '"$PROGRAM" --require $name rex'
-  expect_refusals '(stdin)' '"$PROGRAM" < $name'
-  expect_refusals '(stdin)' '"$PROGRAM" --require rules - < $name'
-  expect_refusals '(stdin)' '"$PROGRAM" <> $name'
-  expect_refusals '(stdin)' '{ read -r skipped || true; "$PROGRAM"; } < $name'
+  expect_refusals "$name" "cards $name"
+  expect_refusals "$name" "cards --require $name rex"
+  expect_refusals '(stdin)' "cards < $name"
+  expect_refusals '(stdin)' "cards --require rules - < $name"
+  expect_refusals '(stdin)' "cards <> $name"
+  expect_refusals '(stdin)' "{ read -r skipped || true; cards; } < $name"
 done
 
-trial='standard input twice, among other inputs'
-card Old > out
-code=0
-"$PROGRAM" - rex - tib < out >> out 2> err || code=$?
-expect_run 2 "$(printf "%s: can't be read: it's also the output\n" '(stdin)' '(stdin)')" Old Rex Tib
+for name in out hard soft /dev/stdout; do
+  begin "good rules that are also the output, as $name"
+  cat rules > out
+  expect_exit 2 "cards --require $name rex >> out 2> err"
+  expect_text err "$name: $also_output"
+  expect_same out rules
+done
 
-trial='standard input by a name that has been removed'
-card Old > out
-code=0
-{ rm hard; "$PROGRAM"; } < hard >> hard 2> err || code=$?
-expect_run 2 "(stdin): can't be read: it's also the output" Old
+begin 'standard input by a name that has been removed'
+expect_exit 2 '{ rm hard; cards; } < hard >> hard 2> err'
+expect_text err "(stdin): $also_output"
+expect_animals Old
+
+# No other input is refused.
+
+begin 'another file with the same name, contents and time'
+cp -p out folder/out
+expect_exit 0 'cards folder/out >> out 2> err'
+expect_empty err
+expect_animals Old Old
+
+begin 'standard input from another file, with the output and messages in one'
+expect_exit 0 'cards - - tib < rex > out 2>&1'
+expect_animals Rex Tib
+
+begin 'standard input that is also the output, but is never asked for'
+expect_exit 0 'cards rex < out > out 2> err'
+expect_empty err
+expect_animals Rex
+
+# A pipeline hides the failure of expect_exit, but its complaint would be found in out.
+begin 'a named input that is a pipe, with the output in another'
+card Rex | expect_exit 0 'cards /dev/stdin 2> err' | cat > out
+expect_empty err
+expect_animals Rex
+
+begin 'a device that is also the output'
+expect_exit 0 'cards /dev/null > /dev/null 2> err'
+expect_empty err
+
+begin 'a device that is all three streams'
+expect_exit 0 'cards - /dev/null < /dev/null > /dev/null 2>&1'

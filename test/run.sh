@@ -49,26 +49,6 @@ code=0
 [ "$code" = 3 ] || { echo "a lost warning: exit $code, not 3"; exit 1; }
 cmp doubtful out
 
-# The output isn't read back, which would list each animal twice.
-expect_exit 2 odd out
-cmp odd out
-expect_count 1 '^out: .*also the output' err
-
-# Nor is a file that the shell has just emptied taken for one with no cards.
-expect_exit 2 out
-expect_count 1 '^out: .*also the output' err
-
-# The same goes for standard input, and for the file that messages go to.
-expect_exit 2 < out
-expect_count 1 '^(stdin): .*also the output' err
-expect_exit 2 err
-expect_count 1 '^err: .*also where messages go' err
-
-# So a rejection isn't read back as a card.
-expect_exit 2 mixed err
-cmp odd out
-expect_count 1 'rejected' err
-
 # Of all the days 00 to 32 in the months 00 to 13, a 400-year cycle has 146,097 real ones.
 awk 'BEGIN {
   for (y = 1801; y <= 2200; y++) for (m = 0; m <= 13; m++) for (d = 0; d <= 32; d++)
