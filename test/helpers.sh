@@ -12,7 +12,7 @@ fail() {
 expect_exit() {
   code=0
   eval "$2" || code=$?
-  [ "$code" = "$1" ] || fail "$2: exit $code, not $1. $(head -5 err 2> /dev/null)"
+  [ "$code" = "$1" ] || fail "$2: exit $code, not $1"
 }
 
 # expect_text FILE LINE... The file has just these lines.
@@ -30,4 +30,20 @@ expect_same() { cmp "$1" "$2" || fail "$1 isn't the same as $2"; }
 expect_count() {
   found=$(grep -c -- "$2" "$3" || true)
   [ "$found" = "$1" ] || fail "$3 has $found lines that match '$2', not $1"
+}
+
+start_card() { printf 'animal: K-1\nintake: 2026-03-14\n'; }
+
+# A tidy card, whose extensions have control characters and bytes that aren't UTF-8.
+odd_card() {
+  start_card
+  printf '\t\351t\351 : \000\377\033[0m \r\r\nx:\nx:\nend\n\n'
+}
+
+# 200,000 requirements, and a card that meets them all.
+many_rules() { awk 'BEGIN { for (i = 0; i < 200000; i++) print "v" i ", 12, 0, all" }'; }
+
+covered_card() {
+  start_card
+  printf 'vaccination: ALL, 2026, year\nend\n'
 }
